@@ -1,0 +1,2 @@
+.survey-cards { display: grid; grid-template-columns: repeat(auto-fill, minmax(min(19rem, 100%), 1fr)); gap: 1rem; padding: 0; list-style: none }
+.survey-card { position: relative; display: flex; flex-direction: column; gap: .75rem; margin: 0; overflow-wrap: anywhere }

@@ -1,0 +1,61 @@
+// The first screen, which lists the museum's surveys.
+import icons { Icon }
+import widgets/dialog
+import ../../src/account
+import ../../src/surveys { ListedSurvey }
+import ./layout { Field, Shell }
+
+view SurveysScreen() at "/" in Shell {
+  live listed = await Server.surveys.list()
+  live is_evaluator = await Server.account.is_evaluator()
+  var is_adding = false
+
+  <title>"Surveys"</title>
+  <header>
+    <h1>"Surveys"</h1>
+    if @is_evaluator {
+      <button class="primary" on.click={@is_adding = true}>
+        <Icon name={icons.plus}/>
+        "New survey"
+      </button>
+    }
+  </header>
+  if @listed.is_empty() {
+    <div class="empty">
+      <Icon name={icons.clipboard_list}/>
+      <h2>"No surveys yet"</h2>
+      <p>
+        "An evaluator writes a handful of questions and puts them in the gallery. The results appear here."
+      </p>
+    </div>
+  }
+  <ul class="survey-cards">
+    for survey in @listed { <SurveyCard survey={survey}/> }
+  </ul>
+  if @is_adding { <NewSurveyDialog on.close={@is_adding = false}/> }
+}
+
+view SurveyCard(survey: ListedSurvey) {
+  <li class="card survey-card">
+    <h2>{survey.title}</h2>
+    <p class="muted">"By {survey.author}"</p>
+  </li>
+}
+
+view NewSurveyDialog(on.close) {
+  <dialog.Dialog aria-label="Start a survey" on.close={on.close()}>
+    <form
+      on.submit={
+        _ = await Server.surveys.add(form)
+        on.close()
+      }
+    >
+      <h2>"Start a survey"</h2>
+      <Field label="Title" name="title" placeholder="Life in the Ice Age" required autofocus/>
+      <footer>
+        <button type="button" on.click={on.close()}>"Cancel"</button>
+        <button class="primary">"Create"</button>
+      </footer>
+    </form>
+  </dialog.Dialog>
+}

@@ -1,0 +1,25 @@
+import test_tabs { css }
+import server/scenarios
+import ./main { play }
+import ./people { invited }
+
+with scenarios, test_tabs
+
+test "an evaluator adds surveys, and a curator can only read the list" {
+  play(() => {
+    ((eve, _), (cy, _)) = (invited("eve", :evaluator), invited("cy"))
+    tab = eve.open_tab("/")
+    expect tab.is_visible("No surveys yet")
+    for title in ["Ice Age", "Ceramics"] {
+      tab.visit("/")
+      tab.click("New survey")
+      tab.type("Title", title)
+      tab.click("Create")
+    }
+
+    curator = cy.open_tab("/")
+    expect curator.texts(css(".survey-card h2")) == ["Ceramics", "Ice Age"]
+    expect not curator.is_visible("New survey")
+    expect cy.send(Server.surveys.add("Mine")) fails e and e.kind is :forbidden
+  })
+}
