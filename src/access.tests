@@ -4,6 +4,7 @@ import server/two_worlds
 import ./account { joined, signed_in }
 import ./main { play }
 import ./people { invited }
+import ./questions { drafted }
 
 // The museum's staff all work on the same surveys, so this is about roles and outsiders. It finds
 // each export by itself.
@@ -34,7 +35,8 @@ const only_for_accounts = """
   /_calls/sign_out
   """
 
-const only_for_evaluators = "/_calls/surveys/* except /_calls/surveys/list"
+const only_for_evaluators =
+  "/_calls/surveys/* /_calls/questions/* except /_calls/surveys/list /_calls/surveys/one"
 
 const only_for_admins = """
   /_calls/people/* except /_calls/people/list /_calls/people/invite /_calls/people/withdraw
@@ -49,6 +51,7 @@ fn set_up_users(name: Str) -> Customer {
   ((clerk, _), (leaver, leaver_id)) =
     (invited("clerk-{name}", :evaluator), invited("left-{name}", :evaluator))
   admin.send(Server.people.set_disabled(leaver_id, true))
+  _ = drafted(admin, ["Was {name} here?", "Will {name} be back?"])
   Customer {
     people: [copy user],
     staff: [copy admin, copy clerk],  // They may see every user's data.

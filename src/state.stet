@@ -4,13 +4,15 @@ import server/members
 import server/saved_state
 import server/store
 import ../share/survey_details { Details }
+import ../share/wording { max_questions, Question }
 import ./roles { Role }
 
 // A form shows the message that follows each `where`.
 pub type UserName = Text
   where not it.is_blank() and it.char_count() <= 100, "Enter a name of up to 100 characters."
 
-pub data Survey { details: Details, author_id: Text }
+pub data Survey { details: Details, author_id: Text, questions: List<Question> = [] }
+  where questions.size <= max_questions
 
 pub type State {
   // By user id. Show these to others, and not email addresses.

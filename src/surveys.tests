@@ -1,9 +1,13 @@
 import test_tabs { css }
-import server/scenarios
+import server/scenarios { TestClient }
 import ./main { play }
 import ./people { invited }
 
 with scenarios, test_tabs
+
+pub fn prompts_of(reader: TestClient, id: Str) -> List<Text> {
+  reader.send(Server.surveys.one(id)).questions.map(question => Text(question.wording.prompt))
+}
 
 test "an evaluator adds surveys, and a curator can only read the list" {
   play(() => {
