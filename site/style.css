@@ -33,3 +33,14 @@ h2 { font-size: 1.35rem }
 .sign-in-again > .row { order: -1 }
 .sign-in-again::backdrop { background: var(--background) }
 fieldset[name=code] { display: contents }
+
+/* A survey's screens */
+.survey-heading h1 { overflow-wrap: anywhere }
+.back { display: inline-flex; align-items: center; gap: .3rem; font-size: .875rem; text-decoration: none }
+.with-sidebar { display: grid; grid-template-columns: minmax(0, 1fr) 21rem; gap: 2.5rem; align-items: start }
+@media (width < 60rem) { .with-sidebar { grid-template-columns: minmax(0, 1fr) } }
+.question { display: flex; flex: 1; align-items: center; gap: .75rem; min-width: 0; overflow-wrap: anywhere }
+.question strong { font-weight: 550 }
+.question small { display: block }
+.letter { display: inline-grid; flex: none; place-items: center; width: 1.75rem; height: 1.75rem; border-radius: .35rem; background: var(--track); font: 600 1rem var(--font-heading) }
+.add-question { align-self: start; justify-self: start }

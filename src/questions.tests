@@ -1,3 +1,4 @@
+import test_tabs { BrowserTab, css }
 import server/scenarios { TestClient }
 import ./main { play }
 import ./people { invited }
@@ -53,5 +54,57 @@ test "a thirteenth question is refused" {
     id = drafted(eve, ["Again?"; 12])
     expect eve.send(Server.questions.add(id, yes_or_no("More?"))) fails e
       and e.message == "A survey can have at most 12 questions."
+  })
+}
+
+// ## Through the page
+
+fn begin_question(tab: BrowserTab, prompt: Str, format: Str) {
+  tab.click("Add a question")
+  tab.type("Question", prompt)
+  tab.type("Visitors answer by", format)
+}
+
+test "an evaluator writes a question of each kind, and a curator reads them" with test_tabs {
+  play(() => {
+    ((eve, _), (cy, _)) = (invited("eve", :evaluator), invited("cy"))
+    address = "/surveys/{drafted(eve, [])}/setup"
+    tab = eve.open_tab(address)
+    begin_question(tab, "Who with?", "choice")
+    tab.type("Choices, one on each line", "Alone")
+    tab.click("Save question")
+    expect tab.has_text(css("dialog"), "Give 2 to 8 different choices")
+    tab.type("Choices, one on each line", "Alone\n\n Family ")
+    tab.click("Save question")
+    begin_question(tab, "How clear?", "scale")
+    tab.type("5 means", "Crystal")
+    tab.click("Save question")
+    begin_question(tab, "Why?", "written")
+    tab.click("Save question")
+
+    curator = cy.open_tab(address)
+    expect curator.texts(css(".question strong")) == ["Who with?", "How clear?", "Why?"]
+    expect curator.texts(css(".question small"))
+      == ["Alone · Family", "1 (Not at all) to 5 (Crystal)", "A written answer"]
+    for button in ["Add a question", "Edit Why?", "Save settings", "Delete this draft"] {
+      expect tab.is_visible(button) and not curator.is_visible(button)
+    }
+  })
+}
+
+test "an evaluator edits, moves and removes questions" with test_tabs {
+  play(() => {
+    (eve, _) = invited("eve", :evaluator)
+    id = drafted(eve, ["A?", "B?", "C?"])
+    tab = eve.open_tab("/surveys/{id}/setup")
+    tab.click("Edit A?")
+    tab.type("Question", "D?")
+    tab.click("Save question")
+    tab.click("Remove B?")
+    tab.click("Remove")
+    tab.focus("Move D?")
+    for key in ["space", "down", "space"] { tab.press(key) }
+    expect tab.texts(css(".question strong")) == ["C?", "D?"]
+    expect prompts_of(eve, id) == ["C?", "D?"]
   })
 }

@@ -27,3 +27,21 @@ test "an evaluator adds surveys, and a curator can only read the list" {
     expect cy.send(Server.surveys.add("Mine")) fails e and e.kind is :forbidden
   })
 }
+
+test "an evaluator changes a draft's settings, and then deletes it" {
+  play(() => {
+    (eve, _) = invited("eve", :evaluator)
+    id = eve.send(Server.surveys.add("Ice Age"))
+    tab = eve.open_tab("/surveys/{id}/setup")
+    tab.type("Seconds until a visit expires", "5")
+    tab.click("Save settings")
+    expect tab.is_visible("Choose from 30 to 600 seconds.")
+    tab.type("Seconds until a visit expires", "90")
+    tab.click("Save settings")
+    expect eve.send(Server.surveys.one(id)).details.idle_seconds == 90
+
+    tab.click("Delete this draft")
+    tab.click("Delete")
+    expect tab.address() == "/" and tab.is_visible("No surveys yet")
+  })
+}

@@ -6,6 +6,7 @@ import ./layout { Foyer }
 import ./account_screen
 import ./people_screen
 import ./reset_screens
+import ./setup_screen
 import ./sign_in { SignInForm }
 import ./surveys_screen
 

@@ -1,5 +1,6 @@
 // The first screen, which lists the museum's surveys.
 import icons { Icon }
+import router
 import widgets/dialog
 import ../../src/account
 import ../../src/surveys { ListedSurvey }
@@ -37,7 +38,7 @@ view SurveysScreen() at "/" in Shell {
 
 view SurveyCard(survey: ListedSurvey) {
   <li class="card survey-card">
-    <h2>{survey.title}</h2>
+    <h2><a href="/surveys/{survey.id}/setup">{survey.title}</a></h2>
     <p class="muted">"By {survey.author}"</p>
   </li>
 }
@@ -46,8 +47,8 @@ view NewSurveyDialog(on.close) {
   <dialog.Dialog aria-label="Start a survey" on.close={on.close()}>
     <form
       on.submit={
-        _ = await Server.surveys.add(form)
-        on.close()
+        id = await Server.surveys.add(form)
+        router.push("/surveys/{id}/setup")
       }
     >
       <h2>"Start a survey"</h2>
