@@ -25,6 +25,30 @@ pub type Format = choice(ChoiceLines) | scale(ScaleEnds) | written
 pub data Wording { prompt: Prompt, format: Format }
 pub data Question { key id: Text, wording: Wording }
 
+pub type Comment = Text
+  where not it.is_blank() and it.char_count() <= max_comment_size, "Write up to 500 characters."
+
+pub const max_comment_size = 500
+
+// `picked` is an index into a question's choices, or into a scale's points, counting from 0.
+pub type Answer = picked(Size) | wrote(Comment)
+
+// What a visitor can pick from, which is nothing if they have to write.
+pub fn Format.options(self) -> List<Text> {
+  match self {
+    :choice(lines) => choices_in(lines)
+    :scale(_) => List.filled_by(scale_points, index => "{index + 1}")
+    :written => []
+  }
+}
+
+pub fn Format.accepts(self, answer: Answer) -> Bool {
+  match answer {
+    :picked(index) => index < @options().size
+    :wrote(_) => self is :written
+  }
+}
+
 pub fn choices_in(lines: Str) -> List<Text> {
   lines.lines().map(line => Text(line.trim())).filter(line => not line.is_empty())
 }
@@ -38,3 +62,11 @@ fn are_usable(choices: [Text]) -> Bool {
 expect choices_in(" Yes \r\n\nNo\n") == ["Yes", "No"]
 expect ChoiceLines.of("Yes\nNo") is not none
 expect ChoiceLines.of(each("", "Yes\n \n", "Yes\n Yes", "1\n2\n3\n4\n5\n6\n7\n8\n9")) is none
+
+test "a question only accepts its own answers" {
+  answers: List<Answer> = [:picked(1), :picked(2), :picked(4), :picked(5), :wrote("Hello")]
+  (choice, scale) = (Format.choice("Yes\nNo"), Format.scale(ScaleEnds {}))
+  expect answers.filter(it => choice.accepts(it)) == [:picked(1)]
+  expect answers.filter(it => scale.accepts(it)) == [:picked(1), :picked(2), :picked(4)]
+  expect answers.filter(it => Format.written.accepts(it)) == [:wrote("Hello")]
+}
