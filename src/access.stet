@@ -20,4 +20,11 @@ pub fn survey_to_run(db: State, evaluator: Staff, id: Str) -> Survey {
 }
 
 // A survey whose questions may still be changed.
-pub fn draft(db: State, evaluator: Staff, id: Str) -> Survey { survey_to_run(db, evaluator, id) }
+pub fn draft(db: State, evaluator: Staff, id: Str) -> Survey {
+  found = survey_to_run(db, evaluator, id)
+  if found.is_open {
+    fail calls.invalid("This survey is open, so its questions are locked.")
+  }
+
+  found
+}

@@ -4,15 +4,21 @@ import server/members
 import server/saved_state
 import server/store
 import ../share/survey_details { Details }
-import ../share/wording { max_questions, Question }
+import ../share/wording { max_questions, min_questions, Question }
 import ./roles { Role }
 
 // A form shows the message that follows each `where`.
 pub type UserName = Text
   where not it.is_blank() and it.char_count() <= 100, "Enter a name of up to 100 characters."
 
-pub data Survey { details: Details, author_id: Text, questions: List<Question> = [] }
-  where questions.size <= max_questions
+pub data Survey {
+  details: Details,
+  author_id: Text,
+  questions: List<Question> = [],
+  is_open: Bool = false,
+} where questions.size <= max_questions and (questions.size >= min_questions or not is_open)
+
+pub type Stage = draft | open
 
 pub type State {
   // By user id. Show these to others, and not email addresses.
@@ -21,6 +27,10 @@ pub type State {
 }
 
 pub State is store.Tables
+
+pub fn State.stage_of(self, survey_id: Str) -> Stage {
+  if @surveys.get(survey_id)?.is_open == true { :open } else { :draft }
+}
 
 pub const database = saved_state.Database<State>.new()
 

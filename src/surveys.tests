@@ -2,11 +2,16 @@ import test_tabs { css }
 import server/scenarios { TestClient }
 import ./main { play }
 import ./people { invited }
+import ./questions { drafted, yes_or_no }
 
 with scenarios, test_tabs
 
 pub fn prompts_of(reader: TestClient, id: Str) -> List<Text> {
   reader.send(Server.surveys.one(id)).questions.map(question => Text(question.wording.prompt))
+}
+
+pub fn open_now(evaluator: TestClient, id: Str) {
+  evaluator.send(Server.surveys.open(Seen.of(evaluator.send(Server.surveys.one(id)))))
 }
 
 test "an evaluator adds surveys, and a curator can only read the list" {
@@ -43,5 +48,51 @@ test "an evaluator changes a draft's settings, and then deletes it" {
     tab.click("Delete this draft")
     tab.click("Delete")
     expect tab.address() == "/" and tab.is_visible("No surveys yet")
+  })
+}
+
+test "a survey opens once it has two questions, which are then locked" {
+  play(() => {
+    ((eve, _), (cy, _)) = (invited("eve", :evaluator), invited("cy"))
+    id = drafted(eve, ["A?"])
+    tab = eve.open_tab("/surveys/{id}/setup")
+    tab.click("Open to visitors")
+    expect tab.has_text(css("body"), "Add at least 2 questions first")
+    eve.send(Server.questions.add(id, yes_or_no("B?")))
+    expect open_now(cy, id) fails e and e.kind is :forbidden
+    tab.reload()
+    expect tab.is_visible("Add a question")
+    tab.click("Open to visitors")
+    expect tab.texts(css(".stage")) == ["Open"] and not tab.is_visible("Add a question")
+    expect eve.send(Server.questions.add(id, yes_or_no("C?"))) fails e
+      and e.message.contains("locked")
+    expect cy.send(Server.surveys.close(id)) fails e and e.kind is :forbidden
+
+    // Nobody has visited, so a slip can still be put right.
+    tab.click("Close to visitors")
+    expect tab.texts(css(".stage")) == ["Draft"] and tab.is_visible("Add a question")
+  })
+}
+
+test "a survey isn't opened or deleted if it has changed since the evaluator saw it" {
+  play(() => {
+    (eve, _) = invited("eve", :evaluator)
+    id = drafted(eve, ["A?", "B?"])
+    seen = Seen.of(eve.send(Server.surveys.one(id)))
+    eve.send(Server.questions.add(id, yes_or_no("C?")))
+    expect eve.send(Server.surveys.open(seen)) fails e and e.code == "changed_elsewhere"
+    expect eve.send(Server.surveys.delete(seen)) fails e and e.code == "changed_elsewhere"
+  })
+}
+
+test "a copy of an open survey is a draft with the same questions" {
+  play(() => {
+    (eve, _) = invited("eve", :evaluator)
+    id = drafted(eve, ["A?", "B?"])
+    open_now(eve, id)
+    tab = eve.open_tab("/surveys/{id}/setup")
+    tab.click("Make a copy")
+    expect tab.texts(css("h1")) == ["Ice Age (copy)"] and tab.texts(css(".stage")) == ["Draft"]
+    expect tab.texts(css(".question strong")) == ["A?", "B?"]
   })
 }

@@ -21,16 +21,21 @@ view SetupScreen(id: Text) at "/surveys/{id}/setup" in SurveyFrame {
           "Each visitor begins one question further down than the last did, and goes round the list."
         </p>
       </hgroup>
-      if @is_evaluator {
+      if @is_evaluator and @survey.stage is :draft {
         <QuestionEditor survey={@survey}/>
       } else {
+        if @is_evaluator {
+          <p class="alert">
+            "These are locked, so that every visitor gets the same survey. To change them, make a copy."
+          </p>
+        }
         <QuestionList questions={@survey.questions}/>
       }
     </section>
     if @is_evaluator {
       <aside class="stack">
         <DetailsForm survey={@survey}/>
-        <DeleteButton survey={@survey}/>
+        if @survey.stage is :draft { <DeleteButton survey={@survey}/> }
       </aside>
     }
   </div>

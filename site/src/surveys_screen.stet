@@ -5,6 +5,7 @@ import widgets/dialog
 import ../../src/account
 import ../../src/surveys { ListedSurvey }
 import ./layout { Field, Shell }
+import ./survey_frame { StageBadge }
 
 view SurveysScreen() at "/" in Shell {
   live listed = await Server.surveys.list()
@@ -39,7 +40,10 @@ view SurveysScreen() at "/" in Shell {
 view SurveyCard(survey: ListedSurvey) {
   <li class="card survey-card">
     <h2><a href="/surveys/{survey.id}/setup">{survey.title}</a></h2>
-    <p class="muted">"By {survey.author}"</p>
+    <p class="row muted">
+      <StageBadge stage={survey.stage}/>
+      "{survey.question_count.with_noun("question", "questions")}, by {survey.author}"
+    </p>
   </li>
 }
 
