@@ -4,7 +4,12 @@
 // takes a `User` is for any of them, and one that takes `Staff` is for evaluators and admins.
 import calls
 import server/backend { Staff, User }
-import ./state { State, Survey }
+import server/private_rows { Private }
+import ../share/wording { Answer }
+import ./state { State, Survey, VisitKey }
+import ./visit { Visit }
+
+// ## The museum's staff
 
 // The newest comes first.
 pub fn surveys(db: State, _reader: User) -> List<(Text, Survey)> {
@@ -26,5 +31,39 @@ pub fn draft(db: State, evaluator: Staff, id: Str) -> Survey {
     fail calls.invalid("This survey is open, so its questions are locked.")
   }
 
+  if db.stage_of(id) is :closed {
+    fail calls.invalid("This survey has had visitors, so its questions are locked.")
+  }
+
   found
 }
+
+// ## Visitors
+
+pub fn open_survey(db: State, id: Str) -> Survey? {
+  found = try db.surveys.get(id)
+  if found.is_open { found } else { none }
+}
+
+// On a device where staff are signed in, a visitor could go to the results and read the others'
+// answers. Refusing also keeps the staff's own trials out of the figures.
+pub fn check_nobody_signed_in(user: User?) {
+  if user is not none {
+    fail calls.forbidden("Sign out before visitors use this device.")
+  }
+}
+
+// A ticket stops working once its visit is over.
+pub fn visit(db: State, ticket: Str) -> (VisitKey, Visit)? {
+  db.visits.find(it => it.ticket, ticket)
+}
+
+pub fn live_visit(db: State, ticket: Str, now: Moment) -> (VisitKey, Visit) {
+  if visit(db, ticket) is some((key, found)) and found.is_live(now) { return (key, found) }
+  fail calls.not_found("This visit has ended. Please start again.")
+}
+
+// ## Answers
+
+// Answers belong to the museum, so not even the visitor who gave one can read it back.
+pub fn sealed(take answer: Answer) -> Private<Answer> { Private("museum", answer) }

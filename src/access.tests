@@ -2,6 +2,7 @@ import server/access_test { Customer }
 import server/scenarios { anonymous }
 import server/two_worlds
 import ./account { joined, signed_in }
+import ./gallery { opened, visit_for }
 import ./main { play }
 import ./people { invited }
 import ./questions { drafted }
@@ -32,7 +33,7 @@ test "only staff can tell what a member's email address is" with scenarios {
 // List what a lower role may use after `except`, so that a route that's added later is refused too.
 const only_for_accounts = """
   /_calls/* except /_calls/account/join /_calls/account/sign_in /_calls/reset/* /_calls/session
-  /_calls/sign_out
+  /_calls/sign_out /_calls/gallery/*
   """
 
 const only_for_evaluators =
@@ -52,6 +53,7 @@ fn set_up_users(name: Str) -> Customer {
     (invited("clerk-{name}", :evaluator), invited("left-{name}", :evaluator))
   admin.send(Server.people.set_disabled(leaver_id, true))
   _ = drafted(admin, ["Was {name} here?", "Will {name} be back?"])
+  _ = visit_for(opened(admin, ["Is {name} well?", "Is {name} sure?"]), 1)
   Customer {
     people: [copy user],
     staff: [copy admin, copy clerk],  // They may see every user's data.

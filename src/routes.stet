@@ -1,8 +1,10 @@
 // The server's routes.
 import server/backend
 import server/http
+import server/jobs
 import ./account
 import ./account_mail
+import ./gallery
 import ./people
 import ./questions
 import ./reset
@@ -19,11 +21,16 @@ pub fn config() -> http.Config {
 // A file's add_routes serves its queries and mutations.
 pub fn add(edit router: backend.Router) {
   account.add_routes(edit router)
+  gallery.add_routes(edit router)
   people.add_routes(edit router)
   questions.add_routes(edit router)
   reset.add_routes(edit router)
   surveys.add_routes(edit router)
   backend.add_sign_out(edit router, database)
+  router.background(() => {
+    jobs.when_due(database, db => db.visits.times(it => it.deadline), gallery.expire)
+  })
+
   router.background(() => account_mail.send_codes(database))
   router.background(() => account_mail.send_links(database))
 }

@@ -1,14 +1,42 @@
 // These tests break each rule in `State.rules` on purpose. The mutations never do, so nothing else
 // would notice if a rule were weakened or removed.
 
-fn sample_survey() -> Survey {
-  Survey { details: Details { title: "Ice Age" }, author_id: "eve" }
+import ../share/wording { Wording }
+import ./access { sealed }
+
+fn sample_survey(is_open: Bool = false, size: Size = 3) -> Survey {
+  questions = List.filled_by(size, index => Question {
+    id: "{index}",
+    wording: Wording { prompt: "Why?", format: :written },
+  })
+
+  Survey { details: Details { title: "Ice Age" }, author_id: "eve", questions, is_open }
 }
 
+// The rules are run at the epoch, so a visit that has no time left has just expired.
+fn sample_visit(first: Size, answered: Size = 0, time_left: Duration = 1s) -> Visit {
+  Visit {
+    ticket: "{first}",
+    began: Moment.epoch(),
+    trail: Trail { size: 3, first, answered },
+    progress: :underway(Moment.epoch() + time_left),
+  }
+}
+
+// In the open survey, visit 0 has expired, and visit 1 has answered question 1 and is showing 2.
 fn sample_state() -> State {
   var sample = State {}
   sample.surveys.insert("draft", sample_survey())
+  sample.surveys.insert("open", sample_survey(is_open: true))
+  sample.visits.insert(("open", 0), sample_visit(0, time_left: 0s))
+  sample.visits.insert(("open", 1), sample_visit(1, answered: 1))
+  sample.answers.insert(("open", 1, 1), sealed(:wrote("Mammoths")))
   sample
+}
+
+fn answer(edit db: State, question: Int, number: Int, visit: Visit) {
+  db.answers.put(("open", question, number), sealed(:wrote("Ice")))
+  db.visits.put(("open", number), visit)
 }
 
 // Returns the name of the rule that an edit to the sample breaks, or "" if it's allowed.
@@ -30,4 +58,53 @@ test "only an evaluator can change a survey" {
   expect broken_rule(Role.evaluator, db => db.surveys.put("new", sample_survey())) == ""
   expect broken_rule(db => db.surveys.put("new", sample_survey())).contains("change a survey")
   expect broken_rule(db => db.surveys.remove("draft")).contains("change a survey")
+}
+
+test "a survey that has had a visitor keeps its questions" {
+  shorter = sample_survey(size: 2)
+  expect broken_rule(Role.admin, db => db.surveys.put("draft", shorter)) == ""
+  expect broken_rule(Role.admin, db => db.surveys.put("open", sample_survey())) == ""
+  expect broken_rule(Role.admin, db => db.surveys.put("open", shorter)).contains("keeps its")
+  expect broken_rule(Role.admin, db => db.surveys.remove("open")).contains("keeps its")
+}
+
+test "a visit begins in an open survey, with nothing answered" {
+  expect broken_rule(db => db.visits.put(("draft", 0), sample_visit(2))).contains("an open survey")
+  expect broken_rule(db => db.visits.put(("open", 2), sample_visit(2, answered: 1)))
+    .contains("nothing answered")
+}
+
+test "each visit begins one question on from the last" {
+  expect broken_rule(db => db.visits.put(("open", 2), sample_visit(2))) == ""
+  (number, first) = each((2, 0), (2, 1), (3, 0))
+  unrotated = Visit { ..sample_visit(first), ticket: "new" }
+  expect broken_rule(db => db.visits.put(("open", number), unrotated)).contains("one question on")
+}
+
+test "a visit that has expired can only be ended" {
+  expired = sample_visit(0, time_left: 0s)
+  expect broken_rule(db => db.visits.put(("open", 0), expired.ended())) == ""
+  expect broken_rule(db => db.visits.put(("open", 0), sample_visit(0))).contains("isn't continued")
+  expect broken_rule(db => answer(edit db, 0, 0, sample_visit(0, answered: 1).ended()))
+    .contains("isn't continued")
+}
+
+test "a visit only moves on by answering the question shown" {
+  expect broken_rule(db => answer(edit db, 2, 1, sample_visit(1, answered: 2))) == ""
+  moved = each(sample_visit(1, answered: 2), sample_visit(1), sample_visit(2, answered: 1))
+  expect broken_rule(db => db.visits.put(("open", 1), moved)).contains("only moves on")
+  expect broken_rule(db => db.visits.remove(("open", 1))).contains("only moves on")
+}
+
+test "an answer is to the question that its visit was showing" {
+  key = ("open", each(0, 2), each(1, 7))
+  expect broken_rule(db => db.answers.put(key, sealed(:wrote("Ice")))).contains("was showing")
+}
+
+test "no answer is reworded, and only an evaluator removes one" {
+  key = ("open", 1, 1)
+  expect broken_rule(Role.evaluator, db => db.answers.remove(key)) == ""
+  expect broken_rule(db => db.answers.remove(key)).contains("no answer is reworded")
+  expect broken_rule(Role.admin, db => db.answers.put(key, sealed(:wrote("Ice"))))
+    .contains("no answer is reworded")
 }

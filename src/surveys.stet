@@ -61,6 +61,7 @@ export mutation open(evaluator: Staff, edit db: State, seen: Seen<ShownSurvey>) 
   db.surveys.put(id, Survey { ..survey, is_open: true })
 }
 
+// Those who are partway through may finish, or they'd be counted as having walked away.
 export mutation close(evaluator: Staff, edit db: State, id: Text) {
   db.surveys.put(id, Survey { ..access.survey_to_run(db, evaluator, id), is_open: false })
 }

@@ -27,6 +27,7 @@ pub view StageBadge(stage: Stage) {
   match stage {
     :draft => <span class="badge stage warning">"Draft"</span>
     :open => <span class="badge stage success">"Open"</span>
+    :closed => <span class="badge stage">"Closed"</span>
   }
 }
 
