@@ -4,7 +4,7 @@
 - **May a visitor skip a question?** The brief doesn't say. They can't, since a skip would hide the
   very reluctance that the survey measures. An evaluator can offer "Rather not say" as a choice.
 - **When does a session expire?** The brief gives no time. Each survey has its own, from 30 seconds
-  to 10 minutes without an answer or a touch, and it's a minute unless an evaluator changes it.
+  to 10 minutes without an answer or any typing, and it's a minute unless an evaluator changes it.
 - **Is a session that a power cut or an outage ends a walk-away?** The server can't tell the two
   apart, so it is. An outage falls on no question in particular.
 

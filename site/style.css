@@ -1,4 +1,5 @@
 @import "stet/look";
+@import "./kiosk.css";
 
 /* The page's colors are worked out from this one, the deep green of a picture gallery's walls. */
 @palette { color: #1f5c55; gray: warm }
@@ -7,6 +8,7 @@
   --font-heading: "Iowan Old Style", "Palatino Linotype", Palatino, Georgia, "Liberation Serif", serif;
   --wall: #173f3b;
   --on-wall: #f7f1e5;
+  --glow: #f2a77f;
   /* Terracotta always means walking away, and green means staying. */
   --left: light-dark(#b9472a, #ee8a68);
   --stayed: light-dark(#2f7d73, #63b8ab);
@@ -22,7 +24,7 @@ h2 { font-size: 1.35rem }
 /* Signing in */
 .foyer { display: grid; grid-template-columns: 1fr 1fr; min-height: 100dvh }
 .foyer > aside { display: grid; align-content: center; gap: 1rem; padding: 8%  12%; background: var(--wall); color: var(--on-wall); font-size: 1.15rem }
-.foyer > aside svg { width: 3rem; height: 3rem; color: #ee9f7d }
+.foyer > aside svg { width: 3rem; height: 3rem; color: var(--glow) }
 .foyer-name { font: 600 clamp(2rem, 4.5vw, 3.5rem) / 1.05 var(--font-heading) }
 .foyer > main { place-self: center; width: min(24rem, 100% - 2rem); padding-block: 2rem }
 @media (width < 48rem) { .foyer { grid-template: auto 1fr / 1fr } }

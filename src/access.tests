@@ -33,7 +33,7 @@ test "only staff can tell what a member's email address is" with scenarios {
 // List what a lower role may use after `except`, so that a route that's added later is refused too.
 const only_for_accounts = """
   /_calls/* except /_calls/account/join /_calls/account/sign_in /_calls/reset/* /_calls/session
-  /_calls/sign_out /_calls/gallery/*
+  /_calls/sign_out /_calls/gallery/* /_calls/account/is_signed_in
   """
 
 const only_for_evaluators =

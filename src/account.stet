@@ -12,6 +12,7 @@ pub fn name_of(db: State, user_id: Str) -> Text { db.names.get(user_id) else "" 
 
 export query my_name(user: User, db: State) -> Text { name_of(db, user.id) }
 
+export query is_signed_in(user: User?) -> Bool by anyone { user is not none }
 export query is_evaluator(user: User) -> Bool { user.role >= Role.evaluator.rank() }
 export query is_admin(user: User) -> Bool { user.role >= Role.admin.rank() }
 

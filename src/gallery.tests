@@ -81,7 +81,7 @@ test "an expired visit can't be continued, even if the server was down at its de
   })
 }
 
-test "an answer or a touch gives the visitor their full time again" {
+test "answering or staying gives the visitor their full time again" {
   play(() => {
     first = arrive(opened(signed_in("admin"), ["A", "B"]))
     wait(58s)

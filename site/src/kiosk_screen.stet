@@ -1,0 +1,161 @@
+// The open page in the gallery. A visit's ticket is only ever in this view's vars, and never in the
+// address or in storage, so neither Back nor a reload can return to someone's visit.
+import widgets/dialog
+import ../../share/wording { Answer }
+import ../../src/account
+import ../../src/gallery { Turn }
+import ./kiosk_parts { Asking, Placard, Progress, Wall, WelcomePlacard }
+
+type Scene = welcome | asking(Turn) | thanks | timed_out
+
+const warning_seconds = 15
+const farewell_time = 8s
+
+// Typing tells the server that the visitor is still there, but no more often than this.
+const typing_interval = 5s
+
+view KioskScreen(id: Text) at "/gallery/{id}" {
+  live welcome = await Server.gallery.welcome(id)
+  live is_signed_in = await Server.account.is_signed_in()
+  var scene = Scene.welcome
+  var deadline = Clock.now()
+  var seconds_left = 0
+
+  task live { await Server.follow_changes() }
+
+  // This goes by the clock, so that a device that has been asleep clears itself as it wakes.
+  task count_down {
+    run while @scene is :asking(_)
+
+    while Clock.now() < @deadline {
+      @seconds_left = (@deadline - Clock.now()).ms().ceil_div(1_000)
+      await sleep(250ms)
+    }
+
+    @scene = :timed_out
+  }
+
+  task return_to_welcome {
+    run while @scene is :thanks | :timed_out
+
+    await sleep(farewell_time)
+    @scene = :welcome
+  }
+
+  fn allow(limit: Duration) {
+    @deadline = Clock.now() + limit
+    @seconds_left = limit.ms() / 1_000
+  }
+
+  fn ask(turn: Turn) {
+    allow(turn.limit)
+    @scene = :asking(turn)
+  }
+
+  // A slow reply may come once its visitor has gone, and mustn't show their visit to the next.
+  fn is_current(turn: Turn) -> Bool { @scene is :asking(shown) and shown.ticket == turn.ticket }
+
+  fn answer(turn: Turn, given: Answer) {
+    next = await Server.gallery.answer(turn.ticket, turn.position, given) catch error {
+      if error.kind is not :not_found { fail error }
+      if is_current(turn) { @scene = :timed_out }
+      return
+    }
+
+    if not is_current(turn) { return }
+    if next is some(next_turn) { ask(next_turn) } else { @scene = :thanks }
+  }
+
+  action stay(turn: Turn) {
+    skip if running
+
+    // If this fails, the countdown goes on and ends the visit.
+    limit = await Server.gallery.stay(turn.ticket) catch _ { return }
+    if is_current(turn) { allow(limit) }
+  }
+
+  // The screen clears at once. If the server isn't told, the visit expires there by itself.
+  action leave(turn: Turn, next: Scene) {
+    overlap if running
+
+    @scene = next
+    await Server.gallery.leave(turn.ticket) catch _ {}
+  }
+
+  <title>{@welcome?.details.title else "Gallery survey"}</title>
+  <Wall>
+    match @scene {
+      :asking(turn) => {
+        <Progress position={turn.position} question_count={turn.question_count}/>
+        <Asking
+          key={(turn.ticket, turn.position)}
+          asked={turn.asked}
+          on.answer={await answer(turn, value)}
+          on.typing={if @deadline - Clock.now() < turn.limit - typing_interval { stay(turn) }}
+        />
+        <footer>
+          <button on.click={leave(turn, :welcome)}>"New here? Start again"</button>
+          <button on.click={leave(turn, :thanks)}>"I'd like to stop"</button>
+        </footer>
+        if @seconds_left <= warning_seconds {
+          <StillThere
+            seconds={@seconds_left}
+            on.stay={stay(turn)}
+            on.leave={leave(turn, :welcome)}
+          />
+        }
+      }
+      :thanks => <Farewell
+        heading="Thank you"
+        text="Enjoy the rest of your visit."
+        on.done={@scene = :welcome}
+      />
+      :timed_out => <Farewell
+        heading="That survey timed out"
+        text="It was left for a while, so we've cleared the screen."
+        on.done={@scene = :welcome}
+      />
+      :welcome => {
+        if @welcome is not some(open) {
+          <Placard heading="This survey isn't open"><p>"Thank you for your interest."</p></Placard>
+        } else if @is_signed_in {
+          <SignedInWarning id={id}/>
+        } else {
+          <WelcomePlacard
+            details={open.details}
+            question_count={open.question_count}
+            on.start={ask(await Server.gallery.begin(id))}
+          />
+        }
+      }
+    }
+  </Wall>
+}
+
+view Farewell(heading: Str, text: Str, on.done) {
+  <Placard heading={heading}>
+    <p>{text}</p>
+    <button on.click={on.done()}>"Next visitor"</button>
+  </Placard>
+}
+
+// This covers the question, and with it anything that has been typed.
+view StillThere(seconds: Int, on.stay, on.leave) {
+  <dialog.AlertDialog class="still-there" aria-label="Still there?" on.close={on.stay()}>
+    <Placard heading="Still there?">
+      <p>"We'll start afresh in {seconds.with_noun("second", "seconds")}."</p>
+      <button class="go" on.click={on.stay()}>"Yes, keep going"</button>
+      <button on.click={on.leave()}>"I've only just arrived"</button>
+    </Placard>
+  </dialog.AlertDialog>
+}
+
+view SignedInWarning(id: Text) {
+  <Placard heading="You're signed in as staff">
+    <p>
+      "Visitors could read the results on this device. Sign out, and it's ready for the gallery."
+    </p>
+    <button class="go" on.click={Server.sign_out("/gallery/{id}")}>"Sign out and begin"</button>
+    <a href="/surveys/{id}/setup">"Back to the survey"</a>
+  </Placard>
+}

@@ -1,0 +1,168 @@
+// The gallery's page, as visitors use it.
+import test_tabs { BrowserTab, css, open_tab }
+import server/scenarios { TestClient, becomes_true, wait }
+import ../share/wording { ScaleEnds, Wording }
+import ./account { signed_in }
+import ./main { play }
+import ./questions { drafted }
+import ./surveys { open_now }
+
+with scenarios, test_tabs
+
+// Opens a survey that asks "Why?" in writing, "Who with?" as a choice, and "How clear?" on a scale.
+pub fn opened_with_each_kind(evaluator: TestClient) -> Text {
+  id = drafted(evaluator, [])
+  questions = [
+    Wording { prompt: "Why?", format: :written },
+    Wording { prompt: "Who with?", format: :choice("Alone\nFamily\nFriends") },
+    Wording { prompt: "How clear?", format: :scale(ScaleEnds {}) },
+  ]
+
+  for asked in questions { evaluator.send(Server.questions.add(id, asked)) }
+  open_now(evaluator, id)
+  id
+}
+
+fn kiosk(id: Str) -> BrowserTab { open_tab("/gallery/{id}", browser: "kiosk") }
+
+fn heading(tab: BrowserTab) -> Text { tab.texts(css("h1")).join(" / ") }
+
+test "a visitor answers one question at a time, and the next begins further on" {
+  play(() => {
+    tab = kiosk(opened_with_each_kind(signed_in("admin")))
+    tab.click("Start")
+    expect heading(tab) == "Why?" and tab.is_visible("Question 1 of 3") and tab.is_disabled("Next")
+    tab.type("Your answer", "Mammoths")
+    tab.click("Next")
+    expect heading(tab) == "Who with?" and tab.is_visible("Question 2 of 3")
+    tab.click("Family")
+    expect heading(tab) == "How clear?" and tab.is_visible("Not at all")
+    tab.click("4")
+    expect heading(tab) == "Thank you"
+
+    wait(8s)
+    tab.click("Start")
+    expect heading(tab) == "Who with?" and tab.is_visible("Question 1 of 3")
+    tab.click("Alone")
+    tab.click("1")
+    expect heading(tab) == "Why?" and tab.value("Your answer") == ""
+  })
+}
+
+test "a visit that's left alone gets a warning, and then clears itself" {
+  play(() => {
+    tab = kiosk(opened_with_each_kind(signed_in("admin")))
+    tab.click("Start")
+    wait(44s)
+    expect not tab.is_visible("Still there?")
+    wait(6s)
+    expect tab.is_visible("Still there?")
+    tab.click("Yes, keep going")
+    wait(40s)
+    expect heading(tab) == "Why?"
+    wait(21s)
+    expect heading(tab) == "That survey timed out"
+    wait(8s)
+    expect heading(tab) == "Ice Age"
+  })
+}
+
+test "a slow writer isn't timed out" {
+  play(() => {
+    tab = kiosk(opened_with_each_kind(signed_in("admin")))
+    tab.click("Start")
+    for text in ["I", "I liked", "I liked the", "I liked the tusks"] {
+      tab.type("Your answer", text)
+      wait(40s)
+    }
+
+    tab.click("Next")
+    expect heading(tab) == "Who with?"
+  })
+}
+
+type Exit = timeout | stop | start_again | reload | back | send_offline | send_late
+
+fn walk_off(tab: BrowserTab, exit: Exit) {
+  match exit {
+    :timeout => wait(61s)
+    :stop => tab.click("I'd like to stop")
+    :start_again => tab.click("New here? Start again")
+    :reload => tab.reload()
+    :back => {
+      tab.visit("/")
+      tab.back()
+    }
+    :send_offline => {
+      wait(40s)
+      tab.set_network(:offline)
+      tab.click("Next")
+      wait(2m)
+      tab.set_network(:ok)
+    }
+    :send_late => {
+      tab.set_network(:late_reply(1s))
+      tab.click("Next")
+      tab.click("New here? Start again")
+    }
+  }
+}
+
+test "however a visitor leaves, the next ones never see what they typed" {
+  play(() => {
+    tab = kiosk(opened_with_each_kind(signed_in("admin")))
+    tab.click("Start")
+    tab.type("Your answer", "My secret")
+    walk_off(tab, Exit.all[each(0..7)])
+    expect not tab.screen().contains("My secret")
+    expect not tab.screen().contains("Clearing the screen")
+    wait(10s)
+    expect heading(tab) == "Ice Age"
+    tab.click("Start")
+    tab.click("Alone")
+    tab.click("1")
+    expect tab.value("Your answer") == "" and not tab.screen().contains("My secret")
+  })
+}
+
+test "a lost or repeated call neither skips a question nor begins two visits" {
+  play(() => {
+    tab = kiosk(opened_with_each_kind(signed_in("admin")))
+    fault = each(0..3)
+    for step in ["Start", "I'd like to stop", "Start", "Family"] {
+      tab.set_network(match fault {
+        0 => :lost_reply(1)
+        1 => :lost_request(1)
+        else => :repeat(5s)
+      })
+
+      tab.click(step)
+      wait(10s)
+    }
+
+    expect heading(tab) == "How clear?" and tab.is_visible("Question 2 of 3")
+  })
+}
+
+test "the page follows the survey as it's closed and opened" {
+  play(() => {
+    admin = signed_in("admin")
+    id = opened_with_each_kind(admin)
+    tab = kiosk(id)
+    admin.send(Server.surveys.close(id))
+    expect becomes_true(5s, () => heading(tab) == "This survey isn't open")
+    open_now(admin, id)
+    expect becomes_true(5s, () => tab.is_visible("Start"))
+  })
+}
+
+test "staff have to sign out before their device takes visitors" {
+  play(() => {
+    admin = signed_in("admin")
+    tab = admin.open_tab("/gallery/{opened_with_each_kind(admin)}")
+    expect not tab.is_visible("Start")
+    tab.click("Sign out and begin")
+    tab.click("Start")
+    expect heading(tab) == "Why?"
+  })
+}
