@@ -16,7 +16,7 @@
 }
 
 h1 { font-size: 2rem }
-h2 { font-size: 1.35rem }
+h2 { font-family: var(--font-heading); font-size: 1.4rem }
 .brand { font-family: var(--font-heading); font-size: 1.15rem }
 .account-link { display: flex; text-decoration: none }
 .small-form { max-width: 30rem }

@@ -166,3 +166,20 @@ test "staff have to sign out before their device takes visitors" {
     expect heading(tab) == "Why?"
   })
 }
+
+test "staff can copy the gallery's link, and their preview isn't a visit" {
+  play(() => {
+    admin = signed_in("admin")
+    id = opened_with_each_kind(admin)
+    tab = admin.open_tab("/surveys/{id}/setup")
+    tab.click("Copy link")
+    expect tab.copied()?.ends_with("/gallery/{id}") == true
+    tab.click("Preview")
+    tab.click("Start")
+    tab.type("Your answer", "Testing")
+    for step in ["Next", "Alone", "5"] { tab.click(step) }
+    expect heading(tab) == "Thank you"
+    admin.send(Server.surveys.close(id))
+    expect admin.send(Server.surveys.one(id)).stage is :draft
+  })
+}

@@ -2,10 +2,11 @@
 // import that file here.
 import calls { CallError }
 import site
-import ./layout { Foyer }
+import ./layout { Entrance, Layout }
 import ./account_screen
 import ./kiosk_screen
 import ./people_screen
+import ./preview_screen
 import ./reset_screens
 import ./setup_screen
 import ./sign_in { SignInForm }
@@ -16,12 +17,14 @@ const config = site.Config {}
 
 // This takes a screen's place if there's no such address, or if a query that the screen awaits is
 // refused.
-view ErrorPage(error: CallError) at else in Foyer {
+view ErrorPage(error: CallError) at else in Layout {
   // If a session has just ended, the layout is already offering a sign-in.
   if error.kind is :signed_out and not Server.session_ended {
-    <SignInForm/>
+    <Entrance><SignInForm/></Entrance>
   } else {
-    <h1>{error.message}</h1>
-    <a href="/">"Go to the surveys"</a>
+    <div class="empty">
+      <h1>{error.message}</h1>
+      <a href="/">"Go to the surveys"</a>
+    </div>
   }
 }

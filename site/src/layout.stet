@@ -21,8 +21,10 @@ pub view Layout(children: view()) {
   if Server.session_ended { <title>"Sign in again"</title> }
 }
 
-// Goes around the screens that need no account, such as the sign-in form.
-pub view Foyer(children: view()) in Layout {
+// Goes around the screens that need no account.
+pub view Foyer(children: view()) in Layout { <Entrance>children()</Entrance> }
+
+pub view Entrance(children: view()) {
   <div class="foyer">
     <aside>
       <Icon name={icons.footprints}/>

@@ -6,6 +6,7 @@ import widgets/dialog
 import widgets/toasts
 import ../../src/account
 import ../../src/surveys { ShownSurvey }
+import ./gallery_card { GalleryCard }
 import ./question_list { QuestionEditor, QuestionList }
 import ./survey_frame { SurveyFrame }
 
@@ -32,12 +33,13 @@ view SetupScreen(id: Text) at "/surveys/{id}/setup" in SurveyFrame {
         <QuestionList questions={@survey.questions}/>
       }
     </section>
-    if @is_evaluator {
-      <aside class="stack">
+    <aside class="stack">
+      <GalleryCard survey={@survey}/>
+      if @is_evaluator {
         <DetailsForm survey={@survey}/>
         if @survey.stage is :draft { <DeleteButton survey={@survey}/> }
-      </aside>
-    }
+      }
+    </aside>
   </div>
 }
 
