@@ -5,6 +5,8 @@
 import calls
 import server/backend { Staff, User }
 import server/private_rows { Private }
+import ../share/tally { Group, Tally }
+import ../share/trail { Trail }
 import ../share/wording { Answer }
 import ./state { State, Survey, VisitKey }
 import ./visit { Visit }
@@ -18,6 +20,22 @@ pub fn surveys(db: State, _reader: User) -> List<(Text, Survey)> {
 
 pub fn survey(db: State, _reader: User, id: Str) -> Survey {
   db.surveys.get(id) else fail calls.not_found("There's no such survey. It may have been deleted.")
+}
+
+// Gives none if the survey hasn't had a visitor.
+pub fn tally(db: State, _reader: User, survey_id: Str) -> Tally? {
+  size = (try db.visits.get((survey_id, 0))).trail.size
+  var groups = List<Group>()
+  for first in 0..size {
+    for answered in 0..=size {
+      visits = db.visits.count_by(it => it.ending, (survey_id, first, answered))
+      if visits > 0 {
+        groups.push(Group { trail: Trail { size, first, answered }, visits })
+      }
+    }
+  }
+
+  Tally.of(size, groups)
 }
 
 pub fn survey_to_run(db: State, evaluator: Staff, id: Str) -> Survey {

@@ -8,6 +8,7 @@ import ./gallery
 import ./people
 import ./questions
 import ./reset
+import ./results
 import ./state { database }
 import ./surveys
 
@@ -25,6 +26,7 @@ pub fn add(edit router: backend.Router) {
   people.add_routes(edit router)
   questions.add_routes(edit router)
   reset.add_routes(edit router)
+  results.add_routes(edit router)
   surveys.add_routes(edit router)
   backend.add_sign_out(edit router, database)
   router.background(() => {

@@ -30,13 +30,22 @@ pub type VisitKey = (Text, Int)
 // A survey's id, the question's index, and the visit's number.
 pub type AnswerKey = (Text, Int, Int)
 
-pub data VisitIndexes { ticket: store.Index<Text>, deadline: store.Due }
+pub data VisitIndexes {
+  ticket: store.Index<Text>,
+  deadline: store.Due,
+  // A survey's id, and a trail's `first` and `answered`. Results are counted from this, so they
+  // take no longer as visits pile up.
+  ending: store.Index<(Text, Int, Int)>,
+}
 
 pub VisitIndexes is store.Indexes<VisitKey, Visit> {
-  fn add_keys(edit self, _key: VisitKey, visit: Visit) {
-    if visit.progress is :underway(deadline) {
-      @ticket.add_unique(visit.ticket)
-      @deadline.add(deadline)
+  fn add_keys(edit self, key: VisitKey, visit: Visit) {
+    match visit.progress {
+      :underway(deadline) => {
+        @ticket.add_unique(visit.ticket)
+        @deadline.add(deadline)
+      }
+      :over => @ending.add((key.0, visit.trail.first, visit.trail.answered))
     }
   }
 }
