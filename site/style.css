@@ -1,4 +1,5 @@
 @import "stet/look";
+@import "./charts.css";
 @import "./kiosk.css";
 
 /* The page's colors are worked out from this one, the deep green of a picture gallery's walls. */
@@ -46,3 +47,6 @@ fieldset[name=code] { display: contents }
 .question small { display: block }
 .letter { display: inline-grid; flex: none; place-items: center; width: 1.75rem; height: 1.75rem; border-radius: .35rem; background: var(--track); font: 600 1rem var(--font-heading) }
 .add-question { align-self: start; justify-self: start }
+.report { display: grid; grid-template-columns: minmax(0, 1fr); gap: 2.5rem }
+.report > section { display: grid; grid-template-columns: minmax(0, 1fr); gap: 1rem; break-inside: avoid }
+.report hgroup p { max-width: 46rem }

@@ -1,7 +1,9 @@
-import server/scenarios { anonymous, kill, start, wait }
+import test_tabs { css }
+import server/scenarios { TestClient, anonymous, becomes_true, kill, start, wait }
 import ./account { signed_in }
 import ./gallery { arrive, opened, say_yes, visit_for }
 import ./main { play }
+import ./people { invited }
 
 with scenarios
 
@@ -36,5 +38,49 @@ test "leaving a visit that's finished doesn't make it a walk-away" {
     wait(2m)
     results = admin.send(Server.results.of_survey(id)) else panic("it has had a visitor")
     expect (results.tally.visits, results.tally.finished) == (1, 1)
+  })
+}
+
+// ## Through the page
+
+// Seven visitors come to a survey of three questions, and two of them finish:
+//   A B C done   B left   C A left   A B left   B C A done   C A B left   A B left
+pub fn after_seven_visits(evaluator: TestClient) -> Text {
+  id = opened(evaluator, ["Age?", "Budget?", "Comfy?"])
+  for answer_count in [3, 0, 1, 1, 3, 2, 1] { _ = visit_for(id, answer_count) }
+  id
+}
+
+test "a curator reads the rates by question, by position and by both" with test_tabs {
+  play(() => {
+    id = after_seven_visits(signed_in("admin"))
+    _ = arrive(id)
+    tab = invited("cy").0.open_tab("/")
+    tab.click("Ice Age")
+    expect tab.texts(css(".stats dd"))
+      == ["7", "29%", "2 visitors", "71%", "5 visitors", "1", "Not counted yet"]
+    expect tab.texts(css(".question-rates td:not(:first-child)"))
+      == ["6", "1", "17%", "6", "4", "67%", "4", "0", "0%"]
+    expect tab.texts(css(".position-rates b")) == ["14%", "50%", "33%"]
+    expect tab.texts(css(".position-rates small")) == ["1 of 7", "3 of 6", "1 of 3"]
+    expect tab.texts(css(".heat small"))
+      == ["0 of 3", "1 of 2", "0 of 1", "1 of 2", "2 of 3", "1 of 1", "0 of 2", "0 of 1", "0 of 1"]
+
+    // Both charts are drawn to one scale, on which Budget's 67% is a full bar.
+    expect tab.attribute(css(".question-rates tr:first-child .bar-track span"), "style")
+      == "width: 25%;"
+    expect tab.attribute(css(".position-rates li:nth-child(2) span"), "style") == "height: 75%;"
+  })
+}
+
+test "the rates keep up with the gallery, and what nobody reached gets a dash" with test_tabs {
+  play(() => {
+    admin = signed_in("admin")
+    id = opened(admin, ["A", "B", "C"])
+    tab = admin.open_tab("/surveys/{id}")
+    expect tab.is_visible("Waiting for visitors")
+    _ = visit_for(id, 1)
+    expect becomes_true(5s, () => tab.texts(css(".question-rates b")) == ["0%", "100%", "–"])
+    expect tab.texts(css(".position-rates b")) == ["0%", "100%", "–"]
   })
 }

@@ -11,6 +11,7 @@ import ./reset_screens
 import ./setup_screen
 import ./sign_in { SignInForm }
 import ./surveys_screen
+import ./walk_aways_screen
 
 // The page's settings, which an ordinary app leaves as they are.
 const config = site.Config {}

@@ -1,16 +1,24 @@
-// The heading that goes around each of a survey's screens.
+// The heading and the tabs that go around each of a survey's screens.
 import calls
 import icons { Icon }
 import router
+import widgets/tabs
 import ../../share/wording { Question }
 import ../../src/account
 import ../../src/state { Stage }
 import ../../src/surveys { ShownSurvey }
 import ./layout { Shell }
 
+// A tab's name is the last part of its address.
+table Tab    | label: Str {
+  walk_aways | "Walk-aways"
+  setup      | "Setup"
+}
+
 pub view SurveyFrame(id: Text, children: view()) at "/surveys/{id}" in Shell {
   live survey = await Server.surveys.one(id)
   live is_evaluator = await Server.account.is_evaluator()
+  live current = Tab.from_name(router.segments().get(2) else "") else :walk_aways
 
   <title>{@survey.details.title}</title>
   <header class="survey-heading">
@@ -20,7 +28,18 @@ pub view SurveyFrame(id: Text, children: view()) at "/surveys/{id}" in Shell {
     </hgroup>
     if @is_evaluator { <RunButtons survey={@survey}/> }
   </header>
-  children()
+  <tabs.Tabs
+    id="survey"
+    aria-label="This survey"
+    items={Tab.all}
+    selected={@current}
+    on.select={router.push(
+      if value is :walk_aways { "/surveys/{id}" } else { "/surveys/{id}/{value.name}" }
+    )}
+  >
+    view label(tab) { {tab.label} }
+  </tabs.Tabs>
+  <tabs.Panel id="survey" class="report">children()</tabs.Panel>
 }
 
 pub view StageBadge(stage: Stage) {

@@ -39,7 +39,15 @@ view SurveysScreen() at "/" in Shell {
 
 view SurveyCard(survey: ListedSurvey) {
   <li class="card survey-card">
-    <h2><a href="/surveys/{survey.id}/setup">{survey.title}</a></h2>
+    <h2>
+      <a
+        href={
+          if survey.stage is :draft { "/surveys/{survey.id}/setup" } else { "/surveys/{survey.id}" }
+        }
+      >
+        {survey.title}
+      </a>
+    </h2>
     <p class="row muted">
       <StageBadge stage={survey.stage}/>
       "{survey.question_count.with_noun("question", "questions")}, by {survey.author}"

@@ -1,0 +1,36 @@
+// Where a survey's visitors walked away.
+import icons { Icon }
+import ../../share/tally { Tally }
+import ../../share/wording { Question }
+import ../../src/results
+import ../../src/surveys
+import ./rate_views { PositionRates, QuestionRates, RateGrid, Totals }
+import ./survey_frame { SurveyFrame }
+
+view WalkAwaysScreen(id: Text) at "/surveys/{id}" in SurveyFrame {
+  live survey = await Server.surveys.one(id)
+  live found = await Server.results.of_survey(id)
+
+  if @found is some(found) and found.tally.size() == @survey.questions.size {
+    <WalkAways questions={@survey.questions} tally={found.tally} underway={found.underway}/>
+  } else {
+    <NoVisitors/>
+  }
+}
+
+pub view WalkAways(questions: [Question], tally: Tally, underway: Int) {
+  <Totals tally={tally} underway={underway}/>
+  <QuestionRates questions={questions} tally={tally}/>
+  <PositionRates tally={tally}/>
+  <RateGrid questions={questions} tally={tally}/>
+}
+
+pub view NoVisitors() {
+  <div class="empty">
+    <Icon name={icons.footprints}/>
+    <h2>"Waiting for visitors"</h2>
+    <p>
+      "Once the survey is open in the gallery, this fills in as each visitor finishes or walks away."
+    </p>
+  </div>
+}
