@@ -84,3 +84,32 @@ test "the rates keep up with the gallery, and what nobody reached gets a dash" w
     expect tab.texts(css(".position-rates b")) == ["0%", "100%", "–"]
   })
 }
+
+test "the verdict waits for 30 visits, and then names the cause" with test_tabs {
+  play(() => {
+    admin = signed_in("admin")
+
+    // Each three visitors begin at Age, Budget and Comfy, and answer this many questions.
+    (answer_counts, verdict, evidence) = each(
+      (
+        [1, 0, 2],
+        "It's question B",
+        "Question B, “Budget?”, loses 100% of those who reach it. The others lose 0%.",
+      ),
+      (
+        [2, 2, 2],
+        "It's the length",
+        "Visitors tire. From the 2nd position on, each question loses 50% of them, up from 0%.",
+      ),
+      ([3, 3, 3], "Nearly everyone finishes", ""),
+    )
+
+    id = opened(admin, ["Age?", "Budget?", "Comfy?"])
+    for number in 0..29 { _ = visit_for(id, answer_counts[number % 3]) }
+    tab = admin.open_tab("/surveys/{id}")
+    expect tab.texts(css(".verdict h2")) == ["Too early to say"]
+    _ = visit_for(id, answer_counts[2])
+    expect becomes_true(5s, () => tab.texts(css(".verdict h2")) == [verdict])
+    expect tab.texts(css(".verdict li")).join(" ") == evidence
+  })
+}

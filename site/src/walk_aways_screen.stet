@@ -6,6 +6,7 @@ import ../../src/results
 import ../../src/surveys
 import ./rate_views { PositionRates, QuestionRates, RateGrid, Totals }
 import ./survey_frame { SurveyFrame }
+import ./verdict { Verdict }
 
 view WalkAwaysScreen(id: Text) at "/surveys/{id}" in SurveyFrame {
   live survey = await Server.surveys.one(id)
@@ -19,6 +20,7 @@ view WalkAwaysScreen(id: Text) at "/surveys/{id}" in SurveyFrame {
 }
 
 pub view WalkAways(questions: [Question], tally: Tally, underway: Int) {
+  <Verdict questions={questions} tally={tally}/>
   <Totals tally={tally} underway={underway}/>
   <QuestionRates questions={questions} tally={tally}/>
   <PositionRates tally={tally}/>

@@ -1,0 +1,63 @@
+import ./made_up_crowd { made_up_tally }
+import ./trail { QuestionCount }
+
+// Of 100 crowds that leave for the same reasons, how many are given just these causes.
+fn times_found(
+  causes: [Cause],
+  size: QuestionCount = 6,
+  visits: Int = 400,
+  risk: fn(Size, Size) -> F64,
+) -> Int {
+  List.filled_by(100, seed => seed).count(seed => {
+    findings = diagnose(made_up_tally(size, visits, seed, risk)) else panic("there are enough")
+    findings.map(finding => finding.cause) == causes
+  })
+}
+
+test "one bad question isn't mistaken for length" {
+  expect times_found([:question(4)], (question, _) => if question == 4 { 0.3 } else { 0.05 }) >= 90
+}
+
+test "tiring isn't blamed on a question" {
+  expect times_found([:length(3)], (_, position) => 0.02 + 0.04 * F64(position)) >= 90
+}
+
+test "a bad question and tiring are both found" {
+  found = times_found([:question(0), :length(3)], (question, position) => {
+    0.02 + 0.04 * F64(position) + if question == 0 { 0.3 } else { 0.0 }
+  })
+
+  expect found >= 90
+}
+
+test "a very bad question doesn't hide a second one" {
+  risks = [0.03, 0.6, 0.03, 0.03, 0.18, 0.03]
+  expect times_found([:question(1), :question(4)], (question, _) => risks[question]) >= 90
+}
+
+test "those who only came to look don't hide tiring" {
+  risks = [0.35, 0.02, 0.05, 0.1, 0.17, 0.25]
+  expect times_found([:length(3), :first_screen], (_, position) => risks[position]) >= 90
+}
+
+test "when visitors leave at random, a cause is seldom named" {
+  (size, visits) = (each(2, 6, 12), each(30, 200))
+  expect times_found([], size: size, visits: visits, (_, _) => 0.1) >= 90
+}
+
+test "nothing is said of 29 visits, or of crowds that all do the same" {
+  expect diagnose(made_up_tally(3, 29, 0, (question, _) => F64(Int(question == 0)))) is none
+  risk = each(0.0, 1.0)
+  expect diagnose(made_up_tally(3, 30, 0, (_, _) => risk)) == some([])
+}
+
+test "a difference that's real but tiny isn't reported" {
+  expect diagnose(made_up_tally(2, 60_000, 0, (question, _) => [0.1, 0.12][question])) == some([])
+}
+
+// Here 15 are expected to leave at the first, with a variance of 50 * 50 * 30 * 70 / (100² * 99).
+// So the score is (20 - 15 - 0.5) / √5.303.
+test "the score matches one that was worked out by hand" {
+  rates: List<Rate> = [Rate { reached: 50, quit: 20 }, Rate { reached: 50, quit: 10 }]
+  expect excess([rates], at => Int(at == 0)).to_fixed(3) == "1.954"
+}

@@ -1,0 +1,69 @@
+// The diagnosis, in a curator's words.
+import locale
+import ../../share/diagnosis { diagnose, Finding, min_visits }
+import ../../share/tally { Tally }
+import ../../share/wording { Question }
+import ./charts { ordinal, percent }
+import ./question_list { letter }
+
+pub fn headline(tally: Tally) -> Text {
+  findings = diagnose(tally) else return "Too early to say"
+  var letters = List<Text>(), reasons = List<Text>()
+  for finding in findings {
+    match finding.cause {
+      :question(index) => letters.push(letter(index))
+      :length(_) => reasons.push("the length")
+      :first_screen => reasons.push("the first screen")
+    }
+  }
+
+  if not letters.is_empty() {
+    noun = if letters.size == 1 { "question" } else { "questions" }
+    reasons.insert(0, "{noun} {locale.list(letters.sorted())}")
+  }
+
+  if not reasons.is_empty() { return "It's {reasons.join(", and ")}" }
+  if tally.finished * 10 >= tally.visits * 9 {
+    "Nearly everyone finishes"
+  } else {
+    "No one cause stands out"
+  }
+}
+
+pub view Verdict(questions: [Question], tally: Tally) {
+  live findings = diagnose(tally)
+
+  <div class="verdict">
+    <p class="eyebrow">"Why visitors walk away"</p>
+    <h2>{headline(tally)}</h2>
+    if @findings is not some(findings) {
+      <p>
+        "It takes at least {min_visits} visits to tell a pattern from luck. There have been {tally.visits}."
+      </p>
+      <progress aria-label="Visits so far" value={tally.visits} max={min_visits}></progress>
+    } else if findings.is_empty() {
+      <p>
+        "No question or position loses clearly more visitors than the others. More visits may yet show a difference."
+      </p>
+    } else {
+      <ul>
+        for index, finding in findings key index { <li>{evidence(finding, questions)}</li> }
+      </ul>
+    }
+  </div>
+}
+
+fn evidence(finding: Finding, questions: [Question]) -> Text {
+  (high, usual) = (percent(finding.high.fraction()), percent(finding.usual.fraction()))
+  match finding.cause {
+    :question(index) => {
+      "Question {letter(index)}, “{questions[index].wording.prompt}”, loses {high} of those who reach it. The others lose {usual}."
+    }
+    :length(from) => {
+      "Visitors tire. From the {ordinal(from)} position on, each question loses {high} of them, up from {usual}."
+    }
+    :first_screen => {
+      "{high} leave without answering anything, whichever question comes first. At the 2nd, {usual} do."
+    }
+  }
+}
