@@ -113,3 +113,38 @@ test "the verdict waits for 30 visits, and then names the cause" with test_tabs 
     expect tab.texts(css(".verdict li")).join(" ") == evidence
   })
 }
+
+test "a curator sees how many would have finished at each length" with test_tabs {
+  play(() => {
+    tab = invited("cy").0.open_tab("/surveys/{after_seven_visits(signed_in("admin"))}")
+    tab.click("Shorter version")
+    expect tab.texts(css(".by-length strong")) == ["1 question", "2 questions", "3 questions"]
+    expect tab.texts(css(".by-length b")) == ["86%", "43%", "29%"]
+    expect tab.texts(css(".by-length small")) == ["6 of 7", "3 of 7", "2 of 7"]
+    expect tab.texts(css(".keep-list small")) == ["17% leave", "67% leave", "0% leave"]
+    expect tab.texts(css(".estimate b")) == ["29%"]
+    tab.click("Budget?")
+    expect tab.is_visible("An estimate needs at least 30 visits. There have been 7.")
+    expect not tab.is_visible("Start a draft with these 2")
+  })
+}
+
+test "an evaluator drafts a version without the question that's to blame" with test_tabs {
+  play(() => {
+    admin = signed_in("admin")
+    id = opened(admin, ["Age?", "Budget?", "Comfy?"])
+
+    // Of those who begin at each question, half leave at Budget, and the rest finish.
+    for number in 0..36 { _ = visit_for(id, [1, 0, 2, 3, 3, 3][number % 6]) }
+    tab = admin.open_tab("/surveys/{id}/shorter")
+    expect not tab.is_checked("Budget?") and tab.texts(css(".estimate b")) == ["About 100%"]
+    for question in ["Budget?", "Age?"] { tab.click(question) }
+    expect tab.texts(css(".estimate b")) == ["About 50%"]
+    expect tab.is_visible("would finish, against 50% now. That's about 18 of the 36 so far.")
+
+    for question in ["Budget?", "Age?"] { tab.click(question) }
+    tab.click("Start a draft with these 2")
+    expect tab.texts(css("h1")) == ["Ice Age (shorter)"]
+    expect tab.texts(css(".question strong")) == ["Age?", "Comfy?"]
+  })
+}

@@ -9,6 +9,7 @@ import ./people_screen
 import ./preview_screen
 import ./reset_screens
 import ./setup_screen
+import ./shorter_screen
 import ./sign_in { SignInForm }
 import ./surveys_screen
 import ./walk_aways_screen

@@ -12,6 +12,7 @@ import ./layout { Shell }
 // A tab's name is the last part of its address.
 table Tab    | label: Str {
   walk_aways | "Walk-aways"
+  shorter    | "Shorter version"
   setup      | "Setup"
 }
 

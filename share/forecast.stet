@@ -1,0 +1,39 @@
+// Estimates how many visitors would finish a survey that kept only some of its questions.
+//
+// A visitor is taken to have two separate reasons to leave: the question, and how far in they are.
+// So the chance of answering is a factor for the question times a factor for the position. The
+// factors are fitted to what visitors did, by adjusting each set in turn to suit the other.
+import ./diagnosis { min_visits }
+import ./tally { Rate, Tally }
+
+const fitting_rounds = 50
+
+// `kept` has each question at most once. Gives none if too little has been seen to go on.
+pub fn finishing_share(tally: Tally, kept: [Size]) -> F64? {
+  if tally.visits < min_visits or kept.is_empty() { return none }
+  if tally.by_position[kept.size - 1].reached == 0 { return none }
+  if kept.any(question => tally.by_question[question].reached == 0) { return none }
+
+  (by_question, by_position) = fitted_factors(tally)
+  var share = 1.0
+  for position, question in kept { share *= by_question[question] * by_position[position] }
+  min(share, 1.0)
+}
+
+fn fitted_factors(tally: Tally) -> (List<F64>, List<F64>) {
+  columns = List.filled_by(tally.size(), position => tally.cells.map(row => row[position]))
+  var by_question = List.filled(tally.size(), 1.0), by_position = List.filled(tally.size(), 1.0)
+  for _ in 0..fitting_rounds {
+    by_question = tally.cells.map(row => factor(row, by_position))
+    by_position = columns.map(column => factor(column, by_question))
+  }
+
+  (by_question, by_position)
+}
+
+// How many answered in these cells, as a multiple of what the other factors alone would predict.
+fn factor(cells: [Rate], other_factors: [F64]) -> F64 {
+  var predicted = 0.0
+  for at, cell in cells { predicted += F64(cell.reached) * other_factors[at] }
+  if predicted > 0.0 { F64(cells.sum(cell => cell.reached - cell.quit)) / predicted } else { 0.0 }
+}

@@ -1,0 +1,115 @@
+// How many visitors would finish a shorter version of a survey.
+import ../../share/diagnosis { diagnose, min_visits }
+import ../../share/forecast { finishing_share }
+import ../../share/tally { Tally }
+import ../../share/wording { min_questions, Question }
+import ../../src/account
+import ../../src/results
+import ../../src/surveys
+import ./charts { ChartColumn, percent, share }
+import ./question_list { Letter }
+import ./survey_frame { start_draft, SurveyFrame }
+import ./walk_aways_screen { NoVisitors }
+
+view ShorterScreen(id: Text) at "/surveys/{id}/shorter" in SurveyFrame {
+  live survey = await Server.surveys.one(id)
+  live found = await Server.results.of_survey(id)
+  live is_evaluator = await Server.account.is_evaluator()
+
+  if @found is some(found) and found.tally.size() == @survey.questions.size {
+    <ByLength tally={found.tally}/>
+    <Chooser
+      questions={@survey.questions}
+      tally={found.tally}
+      may_draft={@is_evaluator}
+      on.draft={await start_draft(id, value)}
+    />
+  } else {
+    <NoVisitors/>
+  }
+}
+
+pub view ByLength(tally: Tally) {
+  <section class="by-length">
+    <hgroup>
+      <h2>"If it had stopped sooner"</h2>
+      <p>
+        "How many visitors really answered this many questions, and so would have finished a version of that length."
+      </p>
+    </hgroup>
+    <ol class="column-chart" aria-label="Visitors who would finish, by length">
+      for index, count in tally.would_finish key index {
+        <ChartColumn
+          label={(index + 1).with_noun("question", "questions")}
+          detail="{count.with_commas()} of {tally.visits.with_commas()}"
+          fraction={share(count, tally.visits)}
+        />
+      }
+    </ol>
+  </section>
+}
+
+// It begins with every question but those that the diagnosis blames.
+pub view Chooser(questions: [Question], tally: Tally, may_draft: Bool, on.draft: List<Question>) {
+  var is_kept = List.filled_by(tally.size(), index => not is_blamed(tally, index))
+  live kept = List.filled_by(@is_kept.size, index => Size(index)).filter(index => @is_kept[index])
+
+  <section>
+    <hgroup>
+      <h2>"Choose what to keep"</h2>
+      <p>"Untick questions to see how many would finish without them."</p>
+    </hgroup>
+    <div class="with-sidebar">
+      <div class="keep-list" role="group" aria-label="Questions to keep">
+        for index, question in questions {
+          <label>
+            <input
+              type="checkbox"
+              aria-label={question.wording.prompt}
+              checked={edit @is_kept[index]}
+            />
+            <span class="question">
+              <Letter index={index}/><span>{question.wording.prompt}</span>
+            </span>
+            <small class="muted">"{percent(tally.by_question[index].fraction())} leave"</small>
+          </label>
+        }
+      </div>
+      <div class="card stack">
+        <div class="estimate" role="status"><Estimate tally={tally} kept={@kept}/></div>
+        if may_draft and min_questions <= @kept.size < questions.size {
+          <button on.click={await on.draft(@kept.map(index => questions[index]))}>
+            "Start a draft with these {@kept.size}"
+          </button>
+        }
+      </div>
+    </div>
+  </section>
+}
+
+fn is_blamed(tally: Tally, question: Size) -> Bool {
+  (diagnose(tally) else []).any(finding => finding.cause == :question(question))
+}
+
+view Estimate(tally: Tally, kept: [Size]) {
+  today = percent(share(tally.finished, tally.visits))
+
+  if kept.is_empty() {
+    <p>"Tick at least one question."</p>
+  } else if kept.size == tally.size() {
+    <b>{today}</b>
+    <p>"finish the survey as it is."</p>
+  } else if finishing_share(tally, kept) is some(estimate) {
+    <b>"About {percent(estimate)}"</b>
+    <p>
+      "would finish, against {today} now. That's about {(estimate * F64(tally.visits)).to_fixed(0)} of the {tally.visits} so far."
+    </p>
+    <small class="muted">
+      "This is an estimate, from how much each question and each position puts people off."
+    </small>
+  } else if tally.visits < min_visits {
+    <p>"An estimate needs at least {min_visits} visits. There have been {tally.visits}."</p>
+  } else {
+    <p>"Nobody has got that far, so there's nothing to estimate from."</p>
+  }
+}
