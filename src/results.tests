@@ -56,6 +56,7 @@ test "a curator reads the rates by question, by position and by both" with test_
     id = after_seven_visits(signed_in("admin"))
     _ = arrive(id)
     tab = invited("cy").0.open_tab("/")
+    expect tab.texts(css(".outcome > *")) == ["Too early to say", "29%", "2 of 7 finished"]
     tab.click("Ice Age")
     expect tab.texts(css(".stats dd"))
       == ["7", "29%", "2 visitors", "71%", "5 visitors", "1", "Not counted yet"]
@@ -146,5 +147,13 @@ test "an evaluator drafts a version without the question that's to blame" with t
     tab.click("Start a draft with these 2")
     expect tab.texts(css("h1")) == ["Ice Age (shorter)"]
     expect tab.texts(css(".question strong")) == ["Age?", "Comfy?"]
+  })
+}
+
+test "the example finds the reasons that its visitors were given" with test_tabs {
+  play(() => {
+    tab = invited("cy").0.open_tab("/")
+    tab.click("See an example")
+    expect tab.texts(css(".verdict h2")) == ["It's question D, and the length"]
   })
 }

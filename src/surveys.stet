@@ -2,12 +2,20 @@
 import calls { Edit, Seen }
 import server/backend { Staff, Tx, User }
 import ../share/survey_details { Details, Title }
+import ../share/tally { Tally }
 import ../share/wording { min_questions, Question }
 import ./access
 import ./account
 import ./state { Stage, State, Survey }
 
-pub data ListedSurvey { key id: Text, title: Text, author: Text, stage: Stage, question_count: Int }
+pub data ListedSurvey {
+  key id: Text,
+  title: Text,
+  author: Text,
+  stage: Stage,
+  question_count: Int,
+  tally: Tally?,
+}
 
 export query list(user: User, db: State) -> List<ListedSurvey> {
   access.surveys(db, user).map(((id, survey)) => ListedSurvey {
@@ -16,6 +24,7 @@ export query list(user: User, db: State) -> List<ListedSurvey> {
     author: account.name_of(db, survey.author_id),
     stage: db.stage_of(id),
     question_count: survey.questions.size,
+    tally: access.tally(db, user, id),
   })
 }
 

@@ -53,6 +53,10 @@ pub view Shell(children: view()) in Layout {
           <Icon name={icons.clipboard_list}/>
           "Surveys"
         </a>
+        <a href="/example" aria-current={if @section == "example" { "page" }}>
+          <Icon name={icons.lightbulb}/>
+          "Example"
+        </a>
         if @is_evaluator {
           <a href="/people" aria-current={if @section == "people" { "page" }}>
             <Icon name={icons.users}/>

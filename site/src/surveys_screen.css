@@ -3,3 +3,4 @@
 .survey-card:hover { border-color: var(--primary) }
 .survey-card h2 a { color: inherit; text-decoration: none }
 .survey-card h2 a::after { content: ""; position: absolute; inset: 0 }
+.outcome { display: grid; gap: .3rem; margin-top: auto; padding-top: .75rem; border-top: 1px solid var(--border) }

@@ -4,8 +4,10 @@ import router
 import widgets/dialog
 import ../../src/account
 import ../../src/surveys { ListedSurvey }
+import ./charts { Bar, share }
 import ./layout { Field, Shell }
 import ./survey_frame { StageBadge }
+import ./verdict { headline }
 
 view SurveysScreen() at "/" in Shell {
   live listed = await Server.surveys.list()
@@ -29,6 +31,7 @@ view SurveysScreen() at "/" in Shell {
       <p>
         "An evaluator writes a handful of questions and puts them in the gallery. The results appear here."
       </p>
+      <a href="/example">"See an example"</a>
     </div>
   }
   <ul class="survey-cards">
@@ -52,6 +55,17 @@ view SurveyCard(survey: ListedSurvey) {
       <StageBadge stage={survey.stage}/>
       "{survey.question_count.with_noun("question", "questions")}, by {survey.author}"
     </p>
+    <div class="outcome">
+      if survey.tally is some(tally) {
+        <strong>{headline(tally)}</strong>
+        <Bar fraction={share(tally.finished, tally.visits)}/>
+        <small class="muted">
+          "{tally.finished.with_commas()} of {tally.visits.with_commas()} finished"
+        </small>
+      } else {
+        <small class="muted">"No visitors yet"</small>
+      }
+    </div>
   </li>
 }
 

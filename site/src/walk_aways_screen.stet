@@ -34,5 +34,6 @@ pub view NoVisitors() {
     <p>
       "Once the survey is open in the gallery, this fills in as each visitor finishes or walks away."
     </p>
+    <a href="/example">"See an example"</a>
   </div>
 }
