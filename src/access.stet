@@ -84,4 +84,19 @@ pub fn live_visit(db: State, ticket: Str, now: Moment) -> (VisitKey, Visit) {
 // ## Answers
 
 // Answers belong to the museum, so not even the visitor who gave one can read it back.
-pub fn sealed(take answer: Answer) -> Private<Answer> { Private("museum", answer) }
+const museum = "museum"
+
+pub fn sealed(take answer: Answer) -> Private<Answer> { Private(museum, answer) }
+
+// One question's answers, by the number of their visit. This is the only way to read one, and only
+// someone who is signed in has a `User` to call it with.
+pub fn answers(db: State, _reader: User, survey_id: Str, question: Int) -> Map<Int, Answer> {
+  reader = private_rows.read_as(museum)
+  var found = Map<Int, Answer>()
+  for row in db.answers.all().under((survey_id, question)) {
+    stored = row.value()
+    found[row.key().2] = stored.read(reader) else panic("every answer is the museum's")
+  }
+
+  found
+}

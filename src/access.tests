@@ -2,7 +2,9 @@ import server/access_test { Customer }
 import server/scenarios { anonymous }
 import server/two_worlds
 import ./account { joined, signed_in }
-import ./gallery { opened, visit_for }
+import ./answers { visit_saying }
+import ./gallery { arrive, say_yes }
+import ./kiosk { opened_with_each_kind }
 import ./main { play }
 import ./people { invited }
 import ./questions { drafted }
@@ -30,14 +32,41 @@ test "only staff can tell what a member's email address is" with scenarios {
   })
 }
 
+test "nothing that a visitor calls tells them what the one before answered" with scenarios {
+  set_time_limit(5m)
+  two_worlds.run(play, worlds => {
+    (admin, visitor) = (signed_in("admin"), anonymous())
+    id = opened_with_each_kind(admin)
+    ticket = arrive(id).ticket
+    _ = worlds.secretly_either(
+      owner: admin,
+      outsiders: [copy visitor],
+      () => anonymous().post_call(Server.gallery.answer(ticket, 0, :wrote("Loved it"))),
+      () => anonymous().post_call(Server.gallery.answer(ticket, 0, :wrote("Hated it"))),
+    )
+
+    // They go on with the first visitor's ticket, and then round to the same question on their own.
+    _ = visitor.send(Server.gallery.answer(ticket, 1, :picked(0)))
+    var turn = visitor.send(Server.gallery.begin(id))
+    for _ in 0..2 {
+      turn = visitor.send(say_yes(turn)) else panic("there are three")
+    }
+
+    expect turn.asked.prompt == "Why?"
+  })
+}
+
 // List what a lower role may use after `except`, so that a route that's added later is refused too.
 const only_for_accounts = """
   /_calls/* except /_calls/account/join /_calls/account/sign_in /_calls/reset/* /_calls/session
   /_calls/sign_out /_calls/gallery/* /_calls/account/is_signed_in
   """
 
-const only_for_evaluators =
-  "/_calls/surveys/* /_calls/questions/* except /_calls/surveys/list /_calls/surveys/one"
+const only_for_evaluators = """
+  /_calls/* except /_calls/account/* /_calls/reset/* /_calls/session /_calls/sign_out
+  /_calls/gallery/* /_calls/surveys/list /_calls/surveys/one /_calls/results/of_survey
+  /_calls/answers/summaries /_calls/answers/written
+  """
 
 const only_for_admins = """
   /_calls/people/* except /_calls/people/list /_calls/people/invite /_calls/people/withdraw
@@ -53,7 +82,7 @@ fn set_up_users(name: Str) -> Customer {
     (invited("clerk-{name}", :evaluator), invited("left-{name}", :evaluator))
   admin.send(Server.people.set_disabled(leaver_id, true))
   _ = drafted(admin, ["Was {name} here?", "Will {name} be back?"])
-  _ = visit_for(opened(admin, ["Is {name} well?", "Is {name} sure?"]), 1)
+  visit_saying(opened_with_each_kind(admin), [:wrote("I'm {name}"), :picked(0)])
   Customer {
     people: [copy user],
     staff: [copy admin, copy clerk],  // They may see every user's data.

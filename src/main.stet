@@ -12,12 +12,13 @@ import server/earlier_pages
 import server/http
 import server/private_rows
 import server/saved_state
+import ./access
 import ./people
 import ./routes
 import ./state { database }
 
-// Nothing can look inside a saved answer.
-claim never uses private_rows.read_as
+// Only access.answers can look inside a saved answer, and it needs someone who is signed in.
+claim never uses private_rows.read_as except [access.answers]
 
 fn main() {
   system.private_file_modes()  // so that this machine's other users can't read what it saves

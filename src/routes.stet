@@ -4,6 +4,7 @@ import server/http
 import server/jobs
 import ./account
 import ./account_mail
+import ./answers
 import ./gallery
 import ./people
 import ./questions
@@ -22,6 +23,7 @@ pub fn config() -> http.Config {
 // A file's add_routes serves its queries and mutations.
 pub fn add(edit router: backend.Router) {
   account.add_routes(edit router)
+  answers.add_routes(edit router)
   gallery.add_routes(edit router)
   people.add_routes(edit router)
   questions.add_routes(edit router)

@@ -4,6 +4,7 @@ import calls { CallError }
 import site
 import ./layout { Entrance, Layout }
 import ./account_screen
+import ./answers_screen
 import ./example_screen
 import ./kiosk_screen
 import ./people_screen

@@ -13,6 +13,7 @@ import ./layout { Shell }
 table Tab    | label: Str {
   walk_aways | "Walk-aways"
   shorter    | "Shorter version"
+  answers    | "Answers"
   setup      | "Setup"
 }
 
