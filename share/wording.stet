@@ -25,6 +25,9 @@ pub type Format = choice(ChoiceLines) | scale(ScaleEnds) | written
 pub data Wording { prompt: Prompt, format: Format }
 pub data Question { key id: Text, wording: Wording }
 
+// Questions are known by letters, so that they aren't mistaken for positions.
+pub fn letter(index: Int) -> Text { "{Char(u8(65 + index))}" }
+
 pub type Comment = Text
   where not it.is_blank() and it.char_count() <= max_comment_size, "Write up to 500 characters."
 

@@ -22,6 +22,11 @@ pub fn survey(db: State, _reader: User, id: Str) -> Survey {
   db.surveys.get(id) else fail calls.not_found("There's no such survey. It may have been deleted.")
 }
 
+// By their numbers. Each has its ticket, so don't send one on as it is.
+pub fn visits(db: State, _reader: User, survey_id: Str) -> Map<Int, Visit> {
+  Map.of(db.visits.all().under(survey_id).to_list(), ((key, found)) => (key.1, found))
+}
+
 // Gives none if the survey hasn't had a visitor.
 pub fn tally(db: State, _reader: User, survey_id: Str) -> Tally? {
   size = (try db.visits.get((survey_id, 0))).trail.size

@@ -2,6 +2,7 @@
 import server/backend
 import server/http
 import server/jobs
+import server/verbs { Verbs }
 import ./account
 import ./account_mail
 import ./answers
@@ -10,6 +11,7 @@ import ./people
 import ./questions
 import ./reset
 import ./results
+import ./spreadsheet
 import ./state { database }
 import ./surveys
 
@@ -30,6 +32,7 @@ pub fn add(edit router: backend.Router) {
   reset.add_routes(edit router)
   results.add_routes(edit router)
   surveys.add_routes(edit router)
+  router.read("GET /surveys/:id/visits.csv", spreadsheet.download)
   backend.add_sign_out(edit router, database)
   router.background(() => {
     jobs.when_due(database, db => db.visits.times(it => it.deadline), gallery.expire)

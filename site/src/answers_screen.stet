@@ -1,4 +1,5 @@
 // What visitors said to each question.
+import icons { Icon }
 import ../../share/wording { Format }
 import ../../src/account
 import ../../src/answers { Summary }
@@ -18,6 +19,10 @@ view AnswersScreen(id: Text) at "/surveys/{id}/answers" in SurveyFrame {
   }
   <div class="row">
     <p class="muted">"These include the answers of visitors who walked away later."</p>
+    <a class="button end" href="/surveys/{id}/visits.csv" download>
+      <Icon name={icons.download}/>
+      "Download CSV"
+    </a>
   </div>
   <div class="summaries">
     for index, summary in @summaries key summary.question.id {

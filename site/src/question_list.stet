@@ -3,13 +3,10 @@ import calls
 import icons { Icon }
 import extra/sortable { Sortable }
 import widgets/dialog
-import ../../share/wording { choices_in, max_questions, Question, scale_points }
+import ../../share/wording { choices_in, letter, max_questions, Question, scale_points }
 import ../../src/questions
 import ../../src/surveys { ShownSurvey }
 import ./question_dialogs { NewQuestionDialog, RewordDialog }
-
-// Questions are known by letters, so that they aren't mistaken for positions.
-pub fn letter(index: Int) -> Text { "{Char(u8(65 + index))}" }
 
 pub view Letter(index: Int) { <span class="letter">{letter(index)}</span> }
 

@@ -2,9 +2,8 @@
 import locale
 import ../../share/diagnosis { diagnose, Finding, min_visits }
 import ../../share/tally { Tally }
-import ../../share/wording { Question }
+import ../../share/wording { letter, Question }
 import ./charts { ordinal, percent }
-import ./question_list { letter }
 
 pub fn headline(tally: Tally) -> Text {
   findings = diagnose(tally) else return "Too early to say"
