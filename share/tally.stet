@@ -27,6 +27,31 @@ pub data Tally {
 pub fn Tally.size(self) -> Size { @by_question.size }
 
 pub fn Tally.of(size: QuestionCount, groups: [Group]) -> Tally {
+  claim result.visits == groups.sum(group => group.visits)
+  claim result.finished == visits_where(groups, trail => trail.answered == trail.size)
+  claim result.by_question.size == size and result.by_position.size == size
+  claim every question in 0..size {
+    result.by_question[question].reached
+        == visits_where(groups, trail => was_shown(trail, question))
+      and result.by_question[question].quit
+        == visits_where(groups, trail => was_shown_last(trail, question))
+  }
+
+  claim every position in 0..size {
+    result.by_position[position].reached
+        == visits_where(groups, trail => position < trail.size and position <= trail.answered)
+      and result.by_position[position].quit
+        == visits_where(groups, trail => position < trail.size and position == trail.answered)
+  }
+
+  claim every index in 0..size {
+    result.would_finish.get(index) == visits_where(groups, trail => trail.answered >= index + 1)
+  }
+
+  // No rate is ever below 0% or above 100%.
+  claim every rate in result.by_question { 0 <= rate.quit <= rate.reached <= result.visits }
+  claim every rate in result.by_position { 0 <= rate.quit <= rate.reached <= result.visits }
+
   Tally {
     visits: count(groups, _ => true),
     finished: count(groups, trail => trail.is_complete()),
@@ -66,7 +91,12 @@ fn count(groups: [Group], includes: fn(Trail) -> Bool) -> Int {
 }
 
 fn reached_question(trail: Trail, question: Size) -> Bool {
-  question < trail.size and trail.position_of(question) <= trail.answered
+  claim result == was_shown(trail, question)
+
+  if question >= trail.size { return false }
+  position = trail.position_of(question)
+  prove asked_at(trail, position) == question
+  position <= trail.answered
 }
 
 fn quit_at_question(trail: Trail, question: Size) -> Bool { trail.showing() == question }
@@ -77,4 +107,32 @@ fn reached_position(trail: Trail, position: Size) -> Bool {
 
 fn quit_at_position(trail: Trail, position: Size) -> Bool {
   not trail.is_complete() and position == trail.answered
+}
+
+// ## What the claims mean
+
+spec fn visits_where(groups: [Group], includes: fn(Trail) -> Bool) -> Int {
+  groups.sum(group => if includes(group.trail) { group.visits } else { 0 })
+}
+
+spec fn asked_at(trail: Trail, position: Int) -> Int { (trail.first + position) % trail.size }
+
+// A visitor sees each question that they answer, and the one after if there is one.
+spec fn was_shown(trail: Trail, question: Int) -> Bool {
+  any position in 0..trail.size {
+    asked_at(trail, position) == question and position <= trail.answered
+  }
+}
+
+spec fn was_shown_last(trail: Trail, question: Int) -> Bool {
+  trail.answered < trail.size and asked_at(trail, trail.answered) == question
+}
+
+// A visitor is never blamed on two questions, on one that they didn't reach, or after finishing.
+pub proof fn blames_fairly(trail: Trail, question: Size, other: Size) {
+  claim if quit_at_question(trail, question) {
+    trail.answered < trail.size
+      and reached_question(trail, question)
+      and (other == question or not quit_at_question(trail, other))
+  }
 }

@@ -58,7 +58,7 @@ test "nothing that a visitor calls tells them what the one before answered" with
 
 // List what a lower role may use after `except`, so that a route that's added later is refused too.
 const only_for_accounts = """
-  /_calls/* except /_calls/account/join /_calls/account/sign_in /_calls/reset/* /_calls/session
+  /surveys/* /_calls/* except /_calls/account/join /_calls/account/sign_in /_calls/reset/* /_calls/session
   /_calls/sign_out /_calls/gallery/* /_calls/account/is_signed_in
   """
 

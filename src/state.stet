@@ -5,9 +5,9 @@ import server/private_rows { Private }
 import server/saved_state
 import server/store
 import ../share/survey_details { Details }
-import ../share/trail { Trail }
 import ../share/wording { Answer, max_questions, min_questions, Question }
 import ./roles { Role }
+import ./rules
 import ./visit { Visit }
 
 // A form shows the message that follows each `where`.
@@ -84,73 +84,58 @@ pub State is saved_state.Stored {
   staff_role = Role.evaluator.rank()  // The lowest rank for an export that takes `Staff`.
 
   // This runs after every change, whichever mutation or job made it. If a rule is broken, nothing
-  // is saved. state.tests breaks each one on purpose.
+  // is saved, and each `proved require` shows that no change can break that one.
   fn rules(before: State, after: State, edit tx: saved_state.Tx) {
-    State { names, surveys, visits, answers } = after
+    State { names, surveys, visits: _, answers: _ } = after
     is_evaluator = tx.role >= Role.evaluator.rank()
 
     only_own_name = names.all_changes(before.names, (member_id, _, _) => member_id == tx.user_id)
     tx.guard_rule("only an evaluator can set someone else's name", only_own_name or is_evaluator)
 
     by_evaluator = surveys.all_changes(before.surveys, (_, _, _) => is_evaluator)
-    tx.guard_rule("only an evaluator can change a survey", by_evaluator)
+    kept_by_evaluator = tx.keeps_rule("only an evaluator can change a survey", by_evaluator)
+    proved require kept_by_evaluator
 
-    keeps_questions = surveys.all_changes(before.surveys, (id, old_survey, new_survey) => {
-      visits.count_under(id) == 0 or new_survey?.questions == old_survey?.questions
-    })
+    kept_locked = tx.keeps_rule(
+      "a survey that has had a visitor keeps its questions",
+      rules.questions_are_fixed(before, after),
+    )
+    proved require kept_locked
 
-    tx.guard_rule("a survey that has had a visitor keeps its questions", keeps_questions)
+    kept_fresh = tx.keeps_rule(
+      "a visit begins in an open survey, with nothing answered",
+      rules.visits_begin_fresh(before, after),
+    )
+    proved require kept_fresh
 
-    begins_open = visits.all_changes(before.visits, ((id, _), old_visit, new_visit) => {
-      (none, some(begun)) = (old_visit, new_visit) else return true
-      surveys.get(id) is some(survey)
-        and survey.is_open
-        and begun.trail.size == survey.questions.size
-        and begun.trail.answered == 0
-    })
+    kept_rotated = tx.keeps_rule(
+      "each visit begins one question on from the last",
+      rules.visits_rotate(before, after),
+    )
+    proved require kept_rotated
 
-    tx.guard_rule("a visit begins in an open survey, with nothing answered", begins_open)
+    kept_over = tx.keeps_rule(
+      "a visit that has ended or expired isn't continued",
+      rules.visits_stay_over(before, after, tx.now),
+    )
+    proved require kept_over
 
-    rotates = visits.all_changes(before.visits, ((id, number), old_visit, new_visit) => {
-      (none, some(begun)) = (old_visit, new_visit) else return true
-      last_first = before.visits.get((id, number - 1))?.trail.first
-      number == before.visits.count_under(id)
-        and begun.trail.first == Trail.following(last_first, begun.trail.size).first
-    })
+    kept_in_step = tx.keeps_rule(
+      "a visit only moves on by answering the question shown",
+      rules.visits_move_by_answering(before, after),
+    )
+    proved require kept_in_step
 
-    tx.guard_rule("each visit begins one question on from the last", rotates)
+    kept_asked = tx.keeps_rule(
+      "an answer is to the question that its visit was showing",
+      rules.answers_were_asked_for(before, after),
+    )
+    proved require kept_asked
 
-    stays_over = visits.all_changes(before.visits, (_, old_visit, new_visit) => {
-      previous = old_visit else return true
-      previous.is_live(tx.now) or new_visit == previous.ended()
-    })
-
-    tx.guard_rule("a visit that has ended or expired isn't continued", stays_over)
-
-    moves_by_answering = visits.all_changes(before.visits, ((id, number), old_visit, new_visit) => {
-      from = old_visit?.trail else return true
-      to = new_visit?.trail else return false
-      to == from
-        or ((to.size, to.first, to.answered - 1) == (from.size, from.first, from.answered)
-          and from.showing() is some(question)
-          and answers.has((id, question, number)))
-    })
-
-    tx.guard_rule("a visit only moves on by answering the question shown", moves_by_answering)
-
-    was_asked = answers.all_changes(before.answers, ((id, question, number), old_answer, _) => {
-      old_answer is not none
-        or (before.visits.get((id, number)) is some(asking)
-          and asking.trail.showing() == question
-          and visits.get((id, number))?.trail.answered == asking.trail.answered + 1)
-    })
-
-    tx.guard_rule("an answer is to the question that its visit was showing", was_asked)
-
-    stays_as_given = answers.all_changes(before.answers, (_, old_answer, new_answer) => {
-      old_answer is none or (new_answer is none and is_evaluator)
-    })
-
-    tx.guard_rule("no answer is reworded, and only an evaluator removes one", stays_as_given)
+    kept_as_given = tx.keeps_rule(
+      "no answer is reworded, and only an evaluator removes one",
+      rules.answers_stay_as_given(before, after, is_evaluator),
+    )
+    proved require kept_as_given
   }
 }

@@ -3,6 +3,7 @@
 
 import ../share/wording { Wording }
 import ./access { sealed }
+import ../share/trail { Trail }
 
 fn sample_survey(is_open: Bool = false, size: Size = 3) -> Survey {
   questions = List.filled_by(size, index => Question {

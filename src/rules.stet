@@ -1,0 +1,64 @@
+// What each of `State.rules` means. Each compares the State before a change with the one after, and
+// a row is none before it's added and after it's removed.
+import ../share/trail { Trail }
+import ./state { State }
+import ./visit { Visit }
+
+pub fn questions_are_fixed(before: State, after: State) -> Bool {
+  after.surveys.all_changes(before.surveys, (id, old_survey, new_survey) => {
+    previous = old_survey else return true
+    after.visits.count_under(id) == 0 or new_survey?.questions == previous.questions
+  })
+}
+
+pub fn visits_begin_fresh(before: State, after: State) -> Bool {
+  after.visits.all_changes(before.visits, ((id, _), old_visit, new_visit) => {
+    (none, some(begun)) = (old_visit, new_visit) else return true
+    after.surveys.get(id) is some(survey)
+      and survey.is_open
+      and begun.trail.size == survey.questions.size
+      and begun.trail.answered == 0
+  })
+}
+
+pub fn visits_rotate(before: State, after: State) -> Bool {
+  after.visits.all_changes(before.visits, ((id, number), old_visit, new_visit) => {
+    (none, some(begun)) = (old_visit, new_visit) else return true
+    last_first = before.visits.get((id, number - 1))?.trail.first
+    number == before.visits.count_under(id)
+      and begun.trail.first == Trail.following(last_first, begun.trail.size).first
+  })
+}
+
+pub fn visits_stay_over(before: State, after: State, now: Moment) -> Bool {
+  after.visits.all_changes(before.visits, (_, old_visit, new_visit) => {
+    previous = old_visit else return true
+    previous.is_live(now) or new_visit == Visit { ..previous, progress: :over }
+  })
+}
+
+pub fn visits_move_by_answering(before: State, after: State) -> Bool {
+  after.visits.all_changes(before.visits, ((id, number), old_visit, new_visit) => {
+    from = old_visit?.trail else return true
+    to = new_visit?.trail else return false
+    to == from
+      or ((to.size, to.first, to.answered - 1) == (from.size, from.first, from.answered)
+        and from.showing() is some(question)
+        and after.answers.has((id, question, number)))
+  })
+}
+
+pub fn answers_were_asked_for(before: State, after: State) -> Bool {
+  after.answers.all_changes(before.answers, ((id, question, number), old_answer, _) => {
+    old_answer is not none
+      or (before.visits.get((id, number)) is some(asking)
+        and asking.trail.showing() == question
+        and after.visits.get((id, number))?.trail.answered == asking.trail.answered + 1)
+  })
+}
+
+pub fn answers_stay_as_given(before: State, after: State, may_remove: Bool) -> Bool {
+  after.answers.all_changes(before.answers, (_, old_answer, new_answer) => {
+    old_answer is none or (new_answer is none and may_remove)
+  })
+}
