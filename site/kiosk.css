@@ -33,4 +33,4 @@
 .still-there { width: 46rem; border: 0; background: none; box-shadow: none; color: inherit; font-size: inherit }
 .still-there::backdrop { background: var(--wall) }
 
-.kiosk-status { display: flex; flex-wrap: wrap; align-items: center; justify-content: center; gap: 1rem; font-size: 1rem }
+.kiosk-status, .kiosk-status > div { order: -1; display: flex; flex-wrap: wrap; align-items: center; justify-content: center; gap: 1rem; font-size: 1rem }

@@ -44,9 +44,12 @@ fieldset[name=code] { display: contents }
 @media (width < 60rem) { .with-sidebar { grid-template-columns: minmax(0, 1fr) } }
 .question { display: flex; flex: 1; align-items: center; gap: .75rem; min-width: 0; overflow-wrap: anywhere }
 .question strong { font-weight: 550 }
-.question small { display: block }
+.question small { display: block; white-space: normal }
+.comment { font-weight: normal; overflow-wrap: anywhere; white-space: pre-line }
 .letter { display: inline-grid; flex: none; place-items: center; width: 1.75rem; height: 1.75rem; border-radius: .35rem; background: var(--track); font: 600 1rem var(--font-heading) }
 .add-question { align-self: start; justify-self: start }
 .report { display: grid; grid-template-columns: minmax(0, 1fr); gap: 2.5rem }
 .report > section { display: grid; grid-template-columns: minmax(0, 1fr); gap: 1rem; break-inside: avoid }
 .report hgroup p { max-width: 46rem }
+.report > section > hgroup, .question h2, .survey-card h2 { margin: 0 }
+@media (width < 40rem) { .brand { font-size: .95rem; line-height: 1.1 } }

@@ -119,7 +119,7 @@ test "a curator sees how many would have finished at each length" with test_tabs
   play(() => {
     tab = invited("cy").0.open_tab("/surveys/{after_seven_visits(signed_in("admin"))}")
     tab.click("Shorter version")
-    expect tab.texts(css(".by-length strong")) == ["1 question", "2 questions", "3 questions"]
+    expect tab.texts(css(".by-length strong")) == ["1", "2", "3"]
     expect tab.texts(css(".by-length b")) == ["86%", "43%", "29%"]
     expect tab.texts(css(".by-length small")) == ["6 of 7", "3 of 7", "2 of 7"]
     expect tab.texts(css(".keep-list small")) == ["17% leave", "67% leave", "0% leave"]

@@ -14,7 +14,7 @@ view AnswersScreen(id: Text) at "/surveys/{id}/answers" in SurveyFrame {
   live is_evaluator = await Server.account.is_evaluator()
 
   if @summaries.all(summary => summary.answer_count == 0) {
-    <NoVisitors/>
+    <NoVisitors heading="No answers yet"/>
     return
   }
   <div class="row">

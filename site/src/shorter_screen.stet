@@ -40,12 +40,13 @@ pub view ByLength(tally: Tally) {
     <ol class="column-chart" aria-label="Visitors who would finish, by length">
       for index, count in tally.would_finish key index {
         <ChartColumn
-          label={(index + 1).with_noun("question", "questions")}
+          label="{index + 1}"
           detail="{count.with_commas()} of {tally.visits.with_commas()}"
           fraction={share(count, tally.visits)}
         />
       }
     </ol>
+    <p class="axis-label">"Number of questions"</p>
   </section>
 }
 

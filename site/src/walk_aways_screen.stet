@@ -27,10 +27,10 @@ pub view WalkAways(questions: [Question], tally: Tally, underway: Int) {
   <RateGrid questions={questions} tally={tally}/>
 }
 
-pub view NoVisitors() {
+pub view NoVisitors(heading: Str = "Waiting for visitors") {
   <div class="empty">
     <Icon name={icons.footprints}/>
-    <h2>"Waiting for visitors"</h2>
+    <h2>{heading}</h2>
     <p>
       "Once the survey is open in the gallery, this fills in as each visitor finishes or walks away."
     </p>
