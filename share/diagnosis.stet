@@ -11,12 +11,10 @@ pub const min_visits = 30
 const min_quits = 5
 const min_ratio = 1.3
 
-// How many standard deviations count as more than luck. Each question gets a chance to stand out,
-// so their bar rises with their number. diagnosis.tests measures how often these give a false
-// alarm.
-const position_bar = 2.2
-
-fn question_bar(question_count: Int) -> F64 { 2.2 + 0.12 * F64(question_count) }
+// How many standard deviations count as more than luck. That rises with the number of questions,
+// since each gives luck another try. diagnosis.tests measures how often there's a false alarm.
+fn question_bar(tally: Tally) -> F64 { 2.2 + 0.12 * F64(tally.size()) }
+fn position_bar(tally: Tally) -> F64 { 2.2 + 0.05 * F64(tally.size()) }
 
 // Where visitors leave at the `high` rate, against the `usual` one elsewhere.
 pub data Finding { cause: Cause, high: Rate, usual: Rate }
@@ -45,16 +43,11 @@ fn question_findings(tally: Tally) -> List<Finding> {
   var findings = List<Finding>(), rest = List.filled_by(tally.size(), question => question)
   while rest.size >= 2 {
     strata = List.filled_by(tally.size(), position => rest.map(it => tally.cells[it][position]))
-    scores = List.filled_by(rest.size, suspect => excess(strata, at => Int(at == suspect)))
-    var worst = 0
-    for at, score in scores {
-      if score > scores[worst] { worst = at }
-    }
-
+    (worst, score) = standout(0, rest.size, suspect => excess(strata, at => at == suspect))
     question = rest.remove(worst)
     usual = pooled(rest.map(other => tally.by_question[other]))
     finding = Finding { cause: :question(question), high: tally.by_question[question], usual }
-    if scores[worst] < question_bar(tally.size()) or not finding.matters() { break }
+    if score < question_bar(tally) or not finding.matters() { break }
     findings.push(finding)
   }
 
@@ -69,20 +62,42 @@ fn first_screen_finding(tally: Tally) -> Finding? {
     usual: tally.by_position[1],
   }
 
-  score = excess(tally.cells.map(row => row[..2].list()), position => Int(position == 0))
-  if score >= position_bar and finding.matters() { finding } else { none }
+  score = excess(tally.cells.map(row => row[..2].list()), position => position == 0)
+
+  // If nearly everyone leaves at once, too few get further for any comparison.
+  always_loses_most = tally.cells.all(row => row[0].quit * 3 > row[0].reached * 2)
+  if always_loses_most or (score >= position_bar(tally) and finding.matters()) {
+    finding
+  } else {
+    none
+  }
 }
 
+// Looks for the position from which visitors most clearly leave faster than they did before it.
 fn length_finding(tally: Tally, from: Size = 0) -> Finding? {
-  (rates, middle) = (tally.by_position, (from + tally.size()) / 2)
+  if from + 1 >= tally.size() { return none }
+  strata = tally.cells.map(row => row[from..].list())
+  (turn, score) =
+    standout(from + 1, tally.size(), split => excess(strata, at => from + at >= split))
+  rates = tally.by_position
   finding = Finding {
-    cause: :length(middle),
-    high: pooled(rates[middle..]),
-    usual: pooled(rates[from..middle]),
+    cause: :length(turn),
+    high: pooled(rates[turn..]),
+    usual: pooled(rates[from..turn]),
   }
 
-  score = excess(tally.cells.map(row => row[from..].list()), position => position)
-  if score >= position_bar and finding.matters() { finding } else { none }
+  if score >= position_bar(tally) and finding.matters() { finding } else { none }
+}
+
+// The candidate in `low..high` that has the highest score, and that score.
+fn standout(low: Size, high: Size, score_of: fn(Size) -> F64) -> (Size, F64) {
+  var best = (low, score_of(low))
+  for candidate in low + 1..high {
+    score = score_of(candidate)
+    if score > best.1 { best = (candidate, score) }
+  }
+
+  best
 }
 
 fn Finding.matters(self) -> Bool {
@@ -95,23 +110,23 @@ fn pooled(rates: [Rate]) -> Rate {
   Rate { reached: rates.sum(rate => rate.reached), quit: rates.sum(rate => rate.quit) }
 }
 
-// By how many standard deviations the walk-aways lean toward the rates that have more `weight`,
-// compared with spreading each stratum's walk-aways evenly over those who reached it.
-fn excess(strata: [List<Rate>], weight: fn(Size) -> Int) -> F64 {
+// By how many standard deviations the suspect rates have more than their share of the walk-aways,
+// if each stratum's were spread evenly over those who reached it.
+fn excess(strata: [List<Rate>], is_suspect: fn(Size) -> Bool) -> F64 {
   var surplus = 0.0, variance = 0.0
   for stratum in strata {
     all = pooled(stratum)
     if all.reached < 2 { continue }
-    (reached, quit) = (F64(all.reached), F64(all.quit))
-    var mean = 0.0, spread = 0.0
-    for at, rate in stratum { mean += F64(weight(at) * rate.reached) / reached }
+    var suspect_rates = List<Rate>()
     for at, rate in stratum {
-      offset = F64(weight(at)) - mean
-      surplus += offset * F64(rate.quit)
-      spread += offset * offset * F64(rate.reached) / reached
+      if is_suspect(at) { suspect_rates.push(rate) }
     }
 
-    variance += spread * quit * (reached - quit) / (reached - 1.0)
+    suspects = pooled(suspect_rates)
+    (reached, quit) = (F64(all.reached), F64(all.quit))
+    share = F64(suspects.reached) / reached
+    surplus += F64(suspects.quit) - share * quit
+    variance += share * (1.0 - share) * quit * (reached - quit) / (reached - 1.0)
   }
 
   // Half a visitor is taken off, or small counts would look more telling than they are.

@@ -1,7 +1,10 @@
 import ./made_up_crowd { made_up_tally }
 import ./trail { QuestionCount }
 
-// Of 100 crowds that leave for the same reasons, how many are given just these causes.
+const tiring = Cause.length(0)
+
+// Of 100 crowds that leave for the same reasons, how many are given just these causes. When
+// visitors tire gradually no position is the right one to name, so `tiring` stands for any.
 fn times_found(
   causes: [Cause],
   size: QuestionCount = 6,
@@ -10,7 +13,8 @@ fn times_found(
 ) -> Int {
   List.filled_by(100, seed => seed).count(seed => {
     findings = diagnose(made_up_tally(size, visits, seed, risk)) else panic("there are enough")
-    findings.map(finding => finding.cause) == causes
+    findings.map(finding => if finding.cause is :length(_) { tiring } else { finding.cause })
+      == causes
   })
 }
 
@@ -19,11 +23,11 @@ test "one bad question isn't mistaken for length" {
 }
 
 test "tiring isn't blamed on a question" {
-  expect times_found([:length(3)], (_, position) => 0.02 + 0.04 * F64(position)) >= 90
+  expect times_found([tiring], (_, position) => 0.02 + 0.04 * F64(position)) >= 90
 }
 
 test "a bad question and tiring are both found" {
-  found = times_found([:question(0), :length(3)], (question, position) => {
+  found = times_found([:question(0), tiring], (question, position) => {
     0.02 + 0.04 * F64(position) + if question == 0 { 0.3 } else { 0.0 }
   })
 
@@ -37,7 +41,7 @@ test "a very bad question doesn't hide a second one" {
 
 test "those who only came to look don't hide tiring" {
   risks = [0.35, 0.02, 0.05, 0.1, 0.17, 0.25]
-  expect times_found([:length(3), :first_screen], (_, position) => risks[position]) >= 90
+  expect times_found([tiring, :first_screen], (_, position) => risks[position]) >= 90
 }
 
 test "when visitors leave at random, a cause is seldom named" {
@@ -45,10 +49,16 @@ test "when visitors leave at random, a cause is seldom named" {
   expect times_found([], size: size, visits: visits, (_, _) => 0.1) >= 90
 }
 
-test "nothing is said of 29 visits, or of crowds that all do the same" {
+test "nothing is said of 29 visits, and nothing is blamed if everyone finishes" {
   expect diagnose(made_up_tally(3, 29, 0, (question, _) => F64(Int(question == 0)))) is none
-  risk = each(0.0, 1.0)
-  expect diagnose(made_up_tally(3, 30, 0, (_, _) => risk)) == some([])
+  expect diagnose(made_up_tally(3, 30, 0, (_, _) => 0.0)) == some([])
+}
+
+test "a position that few get past is named, though there's little after it to compare with" {
+  (cliff, risk) = (each(0, 1, 4), each(0.9, 1.0))
+  tally = made_up_tally(6, 120, 0, (_, position) => if position == cliff { risk } else { 0.0 })
+  expected: Cause = if cliff == 0 { :first_screen } else { :length(cliff) }
+  expect (diagnose(tally) else []).map(finding => finding.cause) == [expected]
 }
 
 test "a difference that's real but tiny isn't reported" {
@@ -59,5 +69,5 @@ test "a difference that's real but tiny isn't reported" {
 // So the score is (20 - 15 - 0.5) / √5.303.
 test "the score matches one that was worked out by hand" {
   rates: List<Rate> = [Rate { reached: 50, quit: 20 }, Rate { reached: 50, quit: 10 }]
-  expect excess([rates], at => Int(at == 0)).to_fixed(3) == "1.954"
+  expect excess([rates], at => at == 0).to_fixed(3) == "1.954"
 }

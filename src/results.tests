@@ -100,7 +100,12 @@ test "the verdict waits for 30 visits, and then names the cause" with test_tabs 
       (
         [2, 2, 2],
         "It's the length",
-        "Visitors tire. From the 2nd position on, each question loses 50% of them, up from 0%.",
+        "Visitors tire. From the 3rd position on, the quitting rate is 100%, up from 0%.",
+      ),
+      (
+        [0, 0, 0],
+        "It's the first screen",
+        "100% leave without answering anything, whichever question comes first.",
       ),
       ([3, 3, 3], "Nearly everyone finishes", ""),
     )

@@ -59,10 +59,10 @@ fn evidence(finding: Finding, questions: [Question]) -> Text {
       "Question {letter(index)}, “{questions[index].wording.prompt}”, loses {high} of those who reach it. The others lose {usual}."
     }
     :length(from) => {
-      "Visitors tire. From the {ordinal(from)} position on, each question loses {high} of them, up from {usual}."
+      "Visitors tire. From the {ordinal(from)} position on, the quitting rate is {high}, up from {usual}."
     }
     :first_screen => {
-      "{high} leave without answering anything, whichever question comes first. At the 2nd, {usual} do."
+      "{high} leave without answering anything, whichever question comes first."
     }
   }
 }
