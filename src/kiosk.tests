@@ -144,6 +144,27 @@ test "a lost or repeated call neither skips a question nor begins two visits" {
   })
 }
 
+test "a second tap on a slow network is ignored, and a tap that failed can be tried again" {
+  play(() => {
+    tab = kiosk(opened_with_each_kind(signed_in("admin")))
+    for step in ["Start", "New here? Start again", "Start"] { tab.click(step) }
+    tab.set_network(:late_request(1500ms))
+    tab.click("Alone")
+    wait(700ms)
+    tab.click("Family")
+    wait(5s)
+    expect heading(tab) == "How clear?" and not tab.screen().contains("isn't showing")
+
+    tab.set_network(:offline)
+    tab.click("5")
+    wait(32s)
+    expect tab.screen().contains("The server can't be reached")
+    tab.set_network(:ok)
+    tab.click("5")
+    expect becomes_true(5s, () => heading(tab) == "Why?")
+  })
+}
+
 test "the page follows the survey as it's closed and opened" {
   play(() => {
     admin = signed_in("admin")

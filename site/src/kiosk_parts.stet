@@ -68,9 +68,21 @@ pub view Asking(asked: Wording, on.answer: Answer, on.typing) {
 }
 
 view Options(asked: Wording, on.pick: Answer, ...div) {
+  var is_sending = false
+
+  // On a slow network a visitor may tap a second option, which would only be refused.
+  fn pick(index: Size) {
+    if @is_sending { return }
+    @is_sending = true
+    await on.pick(:picked(index)) catch error {
+      @is_sending = false
+      fail error
+    }
+  }
+
   <div role="group" aria-label={asked.prompt} ...>
     for index, option in asked.format.options() key index {
-      <button on.click={await on.pick(:picked(index))}>{option}</button>
+      <button on.click={await pick(index)}>{option}</button>
     }
   </div>
 }

@@ -1,5 +1,5 @@
 // The open page in the gallery. A visit's ticket is only ever in this view's vars, and never in the
-// address or in storage, so neither Back nor a reload can return to someone's visit.
+// address or in storage, so a page that's loaded afresh can't return to someone's visit.
 import widgets/dialog
 import ../../share/wording { Answer }
 import ../../src/account
