@@ -204,3 +204,7 @@ test "staff can copy the gallery's link, and their preview isn't a visit" {
     expect admin.send(Server.surveys.one(id)).stage is :draft
   })
 }
+
+test "a child who presses everything doesn't break the page" {
+  play(() => kiosk(opened_with_each_kind(signed_in("admin"))).run_random_steps(60))
+}

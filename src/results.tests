@@ -4,6 +4,7 @@ import ./account { signed_in }
 import ./gallery { arrive, opened, say_yes, visit_for }
 import ./main { play }
 import ./people { invited }
+import ./answers
 
 with scenarios
 
@@ -38,6 +39,23 @@ test "leaving a visit that's finished doesn't make it a walk-away" {
     wait(2m)
     results = admin.send(Server.results.of_survey(id)) else panic("it has had a visitor")
     expect (results.tally.visits, results.tally.finished) == (1, 1)
+  })
+}
+
+test "an answer is counted once, even if the server crashes or its disk fails" {
+  play(() => {
+    admin = signed_in("admin")
+    id = opened(admin, ["A", "B", "C"])
+    turn = arrive(id)
+    _ = simulate(() => anonymous().post_call(say_yes(turn)))
+
+    // Whether it was saved depends on the fault, but the answers and the rates have to agree.
+    wait(2m)
+    saved = admin.send(Server.answers.summaries(id)).map(summary => summary.answer_count)
+    results = admin.send(Server.results.of_survey(id)) else panic("it has had a visitor")
+    quits = results.tally.by_question.map(rate => rate.quit)
+    expect (saved == [1, 0, 0] and quits == [0, 1, 0])
+      or (saved == [0, 0, 0] and quits == [1, 0, 0])
   })
 }
 
@@ -160,5 +178,20 @@ test "the example finds the reasons that its visitors were given" with test_tabs
     tab = invited("cy").0.open_tab("/")
     tab.click("See an example")
     expect tab.texts(css(".verdict h2")) == ["It's question D, and the length"]
+  })
+}
+
+test "every screen of a twelve-question survey fits a phone" with test_tabs {
+  set_time_limit(2m)
+  play(() => {
+    admin = signed_in("admin")
+    id = opened(admin, ["Would you describe your visit as worthwhile?"; 12])
+    for answer_count in [12, 3] { _ = visit_for(id, answer_count) }
+    tab = admin.open_tab("/")
+    tab.resize(360, 740)
+    for screen in ["Ice Age", "Shorter version", "Answers", "Setup", "Preview", "Start"] {
+      tab.click(screen)
+      expect not tab.overflows_horizontally(css("html"))
+    }
   })
 }
