@@ -1,5 +1,5 @@
 // These call the server directly, as anyone could. kiosk.tests goes through the page.
-import calls { ExportCall, Seen }
+import calls { Edit, ExportCall, Seen }
 import tasks
 import server/scenarios { TestClient, anonymous, kill, start, wait }
 import ./account { signed_in }
@@ -90,6 +90,26 @@ test "answering or staying gives the visitor their full time again" {
     expect anonymous().send(Server.gallery.stay(second.ticket)) == 60s
     wait(58s)
     expect anonymous().send(say_yes(second)) is none
+  })
+}
+
+test "a survey's own time limit applies from the start, and after each answer" {
+  play(() => {
+    admin = signed_in("admin")
+    id = opened(admin, ["A", "B"])
+    details = admin.send(Server.surveys.one(id)).details
+    _ = admin.send(Server.surveys.set_details(id, Edit.of(details, Details {
+      ..details,
+      idle_seconds: 30,
+    })))
+
+    fresh = arrive(id)
+    answered = anonymous().send(say_yes(arrive(id))) else panic("there are two")
+    expect fresh.limit == 30s
+    wait(30s)
+    for turn in [fresh, answered] {
+      expect anonymous().send(say_yes(turn)) fails e and e.kind is :not_found
+    }
   })
 }
 

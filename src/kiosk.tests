@@ -6,6 +6,7 @@ import ./account { signed_in }
 import ./main { play }
 import ./questions { drafted }
 import ./surveys { open_now }
+import ./answers
 
 with scenarios, test_tabs
 
@@ -29,14 +30,17 @@ fn heading(tab: BrowserTab) -> Text { tab.texts(css("h1")).join(" / ") }
 
 test "a visitor answers one question at a time, and the next begins further on" {
   play(() => {
-    tab = kiosk(opened_with_each_kind(signed_in("admin")))
+    admin = signed_in("admin")
+    id = opened_with_each_kind(admin)
+    tab = kiosk(id)
     tab.click("Start")
     expect heading(tab) == "Why?" and tab.is_visible("Question 1 of 3") and tab.is_disabled("Next")
     tab.type("Your answer", "Mammoths")
     tab.click("Next")
     expect heading(tab) == "Who with?" and tab.is_visible("Question 2 of 3")
     tab.click("Family")
-    expect heading(tab) == "How clear?" and tab.is_visible("Not at all")
+    expect heading(tab) == "How clear?"
+      and tab.texts(css(".scale-ends span")) == ["Not at all", "Very much"]
     tab.click("4")
     expect heading(tab) == "Thank you"
 
@@ -46,6 +50,26 @@ test "a visitor answers one question at a time, and the next begins further on" 
     tab.click("Alone")
     tab.click("1")
     expect heading(tab) == "Why?" and tab.value("Your answer") == ""
+    expect admin.send(Server.answers.summaries(id)).map(summary => summary.picks)
+      == [[], [1, 1, 0], [1, 0, 0, 1, 0]]
+  })
+}
+
+test "what's written for one question isn't stored on the device, or left for the next" {
+  play(() => {
+    admin = signed_in("admin")
+    id = drafted(admin, [])
+    for prompt in ["Why?", "How?"] {
+      admin.send(Server.questions.add(id, Wording { prompt, format: :written }))
+    }
+
+    open_now(admin, id)
+    tab = kiosk(id)
+    tab.click("Start")
+    expect tab.attribute("Your answer", "data-never-store") is not none
+    tab.type("Your answer", "Mammoths")
+    tab.click("Next")
+    expect heading(tab) == "How?" and tab.value("Your answer") == ""
   })
 }
 

@@ -84,6 +84,9 @@ test "a curator reads the rates by question, by position and by both" with test_
     expect tab.texts(css(".position-rates small")) == ["1 of 7", "3 of 6", "1 of 3"]
     expect tab.texts(css(".heat small"))
       == ["0 of 3", "1 of 2", "0 of 1", "1 of 2", "2 of 3", "1 of 1", "0 of 2", "0 of 1", "0 of 1"]
+    expect tab.texts(css(".heat b")) == ["0%", "50%", "0%", "50%", "67%", "100%", "0%", "0%", "0%"]
+    expect tab.attribute(css("tr:nth-child(2) .heat-cell:nth-child(3) i"), "style")
+      == "opacity: 0.67;"
 
     // Both charts are drawn to one scale, on which Budget's 67% is a full bar.
     expect tab.attribute(css(".question-rates tr:first-child .bar-track span"), "style")
@@ -135,6 +138,17 @@ test "the verdict waits for 30 visits, and then names the cause" with test_tabs 
     _ = visit_for(id, answer_counts[2])
     expect becomes_true(5s, () => tab.texts(css(".verdict h2")) == [verdict])
     expect tab.texts(css(".verdict li")).join(" ") == evidence
+  })
+}
+
+test "the verdict names each of two bad questions" with test_tabs {
+  play(() => {
+    admin = signed_in("admin")
+    id = opened(admin, ["A", "B", "C", "D", "E"])
+
+    // Everyone leaves at the first of B and D that they come to.
+    for number in 0..60 { _ = visit_for(id, [1, 0, 1, 0, 2][number % 5]) }
+    expect admin.open_tab("/surveys/{id}").texts(css(".verdict h2")) == ["It's questions B and D"]
   })
 }
 

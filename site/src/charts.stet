@@ -1,5 +1,6 @@
 // The small drawings that the results are made of.
 import locale
+import messages
 
 // A dash stands for a share of nobody. Rounding never turns "a few" into none, or "most" into all.
 pub fn percent(fraction: F64?) -> Text {
@@ -40,4 +41,11 @@ pub table ordinal(position: Int) -> Text {
   1    => "2nd"
   2    => "3rd"
   else => "{position + 1}th"
+}
+
+test "a share isn't rounded to none or all unless it is" {
+  with Intl = messages.English {} {
+    shown = [0, 1, 5, 994, 999, 1_000].map(part => percent(share(part, 1_000)))
+    expect shown == ["0%", "<1%", "1%", "99%", ">99%", "100%"]
+  }
 }
