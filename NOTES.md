@@ -6,7 +6,8 @@
 - **When does a session expire?** The brief gives no time. Each survey has its own, from 30 seconds
   to 10 minutes without an answer or any typing, and it's a minute unless an evaluator changes it.
 - **Is a session that a power cut or an outage ends a walk-away?** The server can't tell the two
-  apart, so it is. An outage falls on no question in particular.
+  apart, so it is. An outage falls on no question in particular. If an answer is saved but its
+  reply never arrives, the visit counts against the question that the server moved it on to.
 
 ## Rules that always hold
 A *visit* is what the brief calls a session: one visitor's go at one survey.
@@ -38,3 +39,19 @@ Figures:
    against no other.
 10. A question or a position that a visitor never reached is left out of its rate.
 11. A visit that's still going is in no rate.
+
+## Other rules that a user would notice
+- A visitor who presses "I'd like to stop" or "Start again" has walked away at once. One who reloads
+  or closes the page can't resume, and has walked away when their visit expires.
+- The page asks "Still there?" for the last 15 seconds, and returns to its welcome 8 seconds after a
+  visit ends.
+- The answers of a visitor who walked away are kept and shown.
+- A visit can't begin on a device where staff are signed in. They have a preview, which isn't counted.
+- A survey takes at most 200 new visits a minute, and asks any more to try again.
+- Closing a survey lets those who are partway through finish. It can be opened again, and it goes
+  back to being a draft if nobody has visited.
+- An open survey's questions are locked. Its title, welcome and time limit can always be changed.
+- Only a written answer can be removed, and that changes no rate.
+- The verdict and the estimate wait for 30 visits. A cause needs five walk-aways, a rate 1.3 times
+  the usual one, and more of a difference than luck explains. "The first screen" is also named if
+  every question loses over two thirds of those who get it first.
