@@ -19,7 +19,7 @@ These hold for every mutation and job, and are checked again before each change 
 - A visit that's over or past its deadline can't move on or get more time. Setting that deadline is only tested.
 - An answer is only saved under the question that its visit was showing. It's never reworded, and only an evaluator or an admin removes it.
 
-And these hold for any visits:
+These are proved too:
 - A walk-away counts against the question and the position that were showing, and no other. What a visitor never reached is left out of its counts, and a length's count is of those who answered at least that many. Fetching the visits from the store, and turning counts into percentages, are only tested.
 - Only one function can read a saved answer, and it takes a signed-in user. That no visitor's call gives one away is tested too, by comparing two runs that differ only in an answer.
 

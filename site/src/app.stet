@@ -16,7 +16,6 @@ import ./sign_in { SignInForm }
 import ./surveys_screen
 import ./walk_aways_screen
 
-// The page's settings, which an ordinary app leaves as they are.
 const config = site.Config {}
 
 // This takes a screen's place if there's no such address, or if a query that the screen awaits is
