@@ -1,4 +1,4 @@
-import test_tabs { css }
+import test_tabs { BrowserTab, css }
 import server/scenarios { TestClient, anonymous, becomes_true, kill, start, wait }
 import ./account { signed_in }
 import ./gallery { arrive, opened, say_yes, visit_for }
@@ -184,6 +184,71 @@ test "an evaluator drafts a version without the question that's to blame" with t
     tab.click("Start a draft with these 2")
     expect tab.texts(css("h1")) == ["Ice Age (shorter)"]
     expect tab.texts(css(".question strong")) == ["Age?", "Comfy?"]
+  })
+}
+
+// Ticks just these questions, and returns the percentage that the page then gives.
+fn figure_for(tab: BrowserTab, ticked: [Str]) -> Int {
+  for question in ["Age?", "Budget?", "Comfy?"] {
+    if tab.is_checked(question) != ticked.has(question) { tab.click(question) }
+  }
+
+  figure = tab.texts(css(".estimate b"))[0]
+  figure.replace("About ", "").replace("%", "").to_int() else panic("it's a plain percentage")
+}
+
+test "a shorter version keeps the visitors who finished the whole survey" with test_tabs {
+  play(() => {
+    admin = signed_in("admin")
+    id = opened(admin, ["Age?", "Budget?", "Comfy?"])
+
+    // All who begin at Age finish. Of the ten who begin at each of the others, six leave at once.
+    for number in 0..30 {
+      _ = visit_for(id, if number % 3 == 0 or number >= 18 { 3 } else { 0 })
+    }
+
+    tab = admin.open_tab("/surveys/{id}/shorter")
+    expect figure_for(tab, ["Age?", "Budget?", "Comfy?"]) == 60
+    expect tab.is_visible("finish the survey as it is.")
+    expect tab.texts(css(".by-length small")) == ["18 of 30", "18 of 30", "18 of 30"]
+
+    expect figure_for(tab, ["Budget?", "Comfy?"]) == 60
+    expect tab.is_visible("would finish, against 60% now. That's about 18 of the 30 so far.")
+
+    for pair in [["Age?", "Budget?"], ["Age?", "Comfy?"], ["Budget?", "Comfy?"]] {
+      for_both = figure_for(tab, pair)
+      for question in pair { expect 60 <= for_both <= figure_for(tab, [question]) <= 100 }
+    }
+  })
+}
+
+test "from the 30th visit, a question that loses everyone decides the estimate" with test_tabs {
+  play(() => {
+    admin = signed_in("admin")
+    id = opened(admin, ["Age?", "Budget?", "Comfy?"])
+    for number in 0..29 { _ = visit_for(id, [1, 0, 2][number % 3]) }
+    tab = admin.open_tab("/surveys/{id}/shorter")
+    tab.click("Budget?")
+    expect tab.is_visible("An estimate needs at least 30 visits. There have been 29.")
+
+    _ = visit_for(id, 2)
+    expect becomes_true(5s, () => tab.texts(css(".estimate b")) == ["About 100%"])
+    expect figure_for(tab, ["Age?", "Comfy?"]) == 100 and figure_for(tab, ["Age?", "Budget?"]) == 0
+  })
+}
+
+test "if everyone finishes twelve questions, they'd finish any fewer" with test_tabs {
+  set_time_limit(2m)
+  play(() => {
+    admin = signed_in("admin")
+    prompts = List.filled_by(12, index => "Question {index}?")
+    id = opened(admin, prompts.map(prompt => prompt[..]))
+    for _ in 0..36 { _ = visit_for(id, 12) }
+    tab = admin.open_tab("/surveys/{id}/shorter")
+    for index in [5, 0, 11, 3, 8, 1, 10, 6, 2, 9, 4] {
+      tab.click(prompts[index])
+      expect tab.texts(css(".estimate b")) == ["About 100%"]
+    }
   })
 }
 
