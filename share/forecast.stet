@@ -10,6 +10,9 @@ const fitting_rounds = 50
 
 // `kept` has each question at most once. Gives none if too little has been seen to go on.
 pub fn finishing_share(tally: Tally, kept: [Size]) -> F64? {
+  // Those who finished the whole survey would have finished any part of it.
+  claim if result is some(share) { share >= F64(tally.finished) / F64(tally.visits) }
+
   if tally.visits < min_visits or kept.is_empty() { return none }
   if tally.by_position[kept.size - 1].reached == 0 { return none }
   if kept.any(question => tally.by_question[question].reached == 0) { return none }
@@ -18,6 +21,16 @@ pub fn finishing_share(tally: Tally, kept: [Size]) -> F64? {
   var share = 1.0
   for position, question in kept { share *= by_question[question] * by_position[position] }
   min(share, 1.0)
+}
+
+// Unticking questions never lowers the figure.
+pub proof fn fewer_is_never_worse(tally: Tally, kept: [Size], fewer: [Size]) {
+  require fewer.all(question => kept.has(question))
+
+  claim if finishing_share(tally, kept) is some(before)
+      and finishing_share(tally, fewer) is some(after) {
+    after >= before
+  }
 }
 
 fn fitted_factors(tally: Tally) -> (List<F64>, List<F64>) {

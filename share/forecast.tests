@@ -1,3 +1,4 @@
+import random
 import ./made_up_crowd { made_up_tally }
 import ./trail { QuestionCount }
 
@@ -31,4 +32,60 @@ test "an estimate is always a share" (size: QuestionCount, seed: u16, risks: [u8
 
   kept = List.filled_by(size, question => Size(question)).filter(it => (Int(keep) >> it) % 2 == 1)
   expect 0.0 <= (finishing_share(tally, kept) else 0.0) <= 1.0
+}
+
+// Unticks every question in turn, so each figure is compared with the one that was showing before.
+fn expect_no_drop(tally: Tally, seed: Int) {
+  var kept = List.filled_by(tally.size(), question => Size(question)), dice = random.new(seed)
+  var before = F64(tally.finished) / F64(tally.visits), has_estimate = false
+  while kept.size > 1 {
+    _ = kept.remove(dice.below(kept.size))
+    if finishing_share(tally, kept) is some(after) {
+      expect before <= after <= 1.0
+      (before, has_estimate) = (after, true)
+    } else {
+      expect not has_estimate and tally.finished == 0
+    }
+  }
+}
+
+test "unticking never lowers the figure" (size: QuestionCount, seed: u16, risks: [u8; 12]) {
+  tally = made_up_tally(size, 30 + seed % 50, seed, (question, position) => {
+    F64(risks[(question * 5 + position) % 12]) / 255.0 / F64(1 + seed % 4)
+  })
+
+  expect_no_drop(tally, seed)
+}
+
+fn one_bad_question(question: Size, _position: Size) -> F64 {
+  if question == 3 { 0.35 } else { 0.04 }
+}
+
+test "unticking never lowers the figure for 200 ordinary crowds" {
+  for seed in 0..200 {
+    expect_no_drop(made_up_tally(6, 60, seed, one_bad_question), seed)
+  }
+}
+
+// Guards against meeting the rule above by promising too much.
+test "with many visits, every shorter version of six questions is estimated closely" {
+  (first_screen, tiring) = each((0.0, 0.0), (0.4, 0.0), (0.0, 0.03))
+  staying = List.filled_by(6, position => {
+    if position == 0 { 1.0 - first_screen } else { 1.0 - tiring * F64(position) }
+  })
+
+  tally = made_up_tally(6, 20_000, 1, (question, position) => {
+    1.0 - (1.0 - one_bad_question(question, position)) * staying[position]
+  })
+
+  for keep in 1..63 {
+    kept = List.filled_by(6, question => Size(question)).filter(it => (keep >> it) % 2 == 1)
+    var expected = 1.0
+    for position, question in kept {
+      expected *= (1.0 - one_bad_question(question, position)) * staying[position]
+    }
+
+    estimate = finishing_share(tally, kept) else panic("there's plenty")
+    expect (estimate - expected).abs() < 0.015
+  }
 }
