@@ -3,6 +3,9 @@
 // A visitor is taken to have two separate reasons to leave: the question, and how far in they are.
 // So the chance of answering is a factor for the question times a factor for the position. The
 // factors are fitted to what visitors did, by adjusting each set in turn to suit the other.
+//
+// Luck can push a factor above 1, as if a question kept people from leaving. So a version is given
+// the best figure of any that has all of its questions, including the whole survey's counted one.
 import ./diagnosis { min_visits }
 import ./tally { Rate, Tally }
 
@@ -17,10 +20,7 @@ pub fn finishing_share(tally: Tally, kept: [Size]) -> F64? {
   if tally.by_position[kept.size - 1].reached == 0 { return none }
   if kept.any(question => tally.by_question[question].reached == 0) { return none }
 
-  (by_question, by_position) = fitted_factors(tally)
-  var share = 1.0
-  for position, question in kept { share *= by_question[question] * by_position[position] }
-  min(share, 1.0)
+  best_share(shorter_versions(tally), kept, F64(tally.finished) / F64(tally.visits))
 }
 
 // Unticking questions never lowers the figure.
@@ -31,6 +31,37 @@ pub proof fn fewer_is_never_worse(tally: Tally, kept: [Size], fewer: [Size]) {
       and finishing_share(tally, fewer) is some(after) {
     after >= before
   }
+}
+
+// Some of a survey's questions, and the share who would finish them going by the factors alone.
+data Version { questions: List<Size>, share: F64 }
+
+fn Version.has_all(self, kept: [Size]) -> Bool { kept.all(question => @questions.has(question)) }
+
+fn best_share(versions: [Version], kept: [Size], counted: F64) -> F64 {
+  claim identical(result, counted)
+    or (result > counted and versions.any(it => it.has_all(kept) and it.share == result))
+  claim not versions.any(it => it.has_all(kept) and it.share > result)
+
+  var best = counted
+  for version in versions {
+    if version.has_all(kept) and version.share > best { best = version.share }
+  }
+
+  best
+}
+
+// Every choice of questions that leaves some out. Twelve questions have 4,095.
+fn shorter_versions(tally: Tally) -> List<Version> {
+  var choices: List<List<Size>> = [[]]
+  for question in 0..tally.size() { choices += choices.map(choice => choice + [question]) }
+
+  (by_question, by_position) = fitted_factors(tally)
+  choices.filter(choice => choice.size < tally.size()).map(questions => {
+    var share = 1.0
+    for position, question in questions { share *= by_question[question] * by_position[position] }
+    Version { questions, share: min(share, 1.0) }
+  })
 }
 
 fn fitted_factors(tally: Tally) -> (List<F64>, List<F64>) {
