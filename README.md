@@ -12,6 +12,19 @@ Sign in at http://127.0.0.1:8081. **Example** shows the results of a made-up sur
 
 Any admin can demote or disable any other. Anyone who has a gallery link can answer, as often as they like.
 
+## How far to trust the estimate
+The chart under **Shorter version** is counted, but the figure for a chosen set of questions is an estimate, and with few visits it's a rough one. On made-up crowds, nine estimates in ten were this close to what the shorter version would really get:
+
+| Visits | Within |
+|-|-|
+| 30 | 20 percentage points |
+| 100 | 10 points |
+| 1,000 | 3 points |
+
+So with 30 visits, "About 70%" means somewhere from 50% to 90%, and one time in ten not even that. Don't choose between two versions by a few points.
+
+Unticking a question never lowers the figure. Where luck would make it drop, it is held up, so with few visits it tends to be a few points too high, and several versions may show the same figure. More visits cure that. They don't help if a question only puts people off at certain positions, or after a certain other question, since the estimate takes a question to be equally off-putting wherever it comes.
+
 ## What's proved
 These hold for every mutation and job, and are checked again before each change is saved:
 - Only an evaluator or an admin changes a survey. Once it has had a visitor, its questions don't change and it isn't deleted.
@@ -21,11 +34,12 @@ These hold for every mutation and job, and are checked again before each change 
 
 These are proved too:
 - A walk-away counts against the question and the position that were showing, and no other. What a visitor never reached is left out of its counts, and a length's count is of those who answered at least that many. Fetching the visits from the store, and turning counts into percentages, are only tested.
+- Unticking a question never lowers the estimate for a shorter version, and no estimate is below the share who really finished the whole survey. When there's an estimate at all, how close it is, and how the page rounds and shows it, are only tested.
 - Only one function can read a saved answer, and it takes a signed-in user. That no visitor's call gives one away is tested too, by comparing two runs that differ only in an answer.
 
 ## What's only tested
 - Everything on the page, including that it never shows one visitor's typing to the next.
-- The verdict, and the estimate for a chosen set of questions. They're statistics, tested on simulated crowds whose reasons are known. When those crowds leave at random, about 3 verdicts in 100 still name a cause. It's likelier for someone who keeps looking as visits come in.
+- The verdict, and how close the estimate is for a chosen set of questions. They're statistics, tested on simulated crowds whose reasons are known. When those crowds leave at random, about 3 verdicts in 100 still name a cause. It's likelier for someone who keeps looking as visits come in.
 - The grid of questions by positions, the answers' totals and the spreadsheet.
 - Who may read what, signing in, and lost replies, crashes and people acting at once.
 

@@ -89,3 +89,51 @@ test "with many visits, every shorter version of six questions is estimated clos
     expect (estimate - expected).abs() < 0.015
   }
 }
+
+// The share who would finish in the long run, if just these questions were asked and rotated.
+fn true_share(kept: [Size], chance: fn(Size, Size) -> F64) -> F64 {
+  var total = 0.0
+  for first in 0..kept.size {
+    var staying = 1.0
+    for position in 0..kept.size {
+      staying *= 1.0 - chance(kept[(first + position) % kept.size], position)
+    }
+
+    total += staying
+  }
+
+  total / F64(kept.size)
+}
+
+type Crowd = put_off | put_off_and_tiring | only_looking | leaving_at_random
+
+fn Crowd.risk(self, question: Size, position: Size) -> F64 {
+  match self {
+    :put_off => one_bad_question(question, position)
+    :put_off_and_tiring => one_bad_question(question, position) + 0.025 * F64(position)
+    :only_looking => if position == 0 { 0.4 } else { 0.02 }
+    :leaving_at_random => 0.1
+  }
+}
+
+// README.md gives these margins.
+test "nine estimates in ten are within a margin that narrows with more visits" {
+  set_time_limit(2m)
+  (visits, margin) = each((30, 0.2), (100, 0.1), (1_000, 0.03))
+  var estimates = 0, close = 0, dice = random.new(0)
+  for seed in 0..240 {
+    crowd = Crowd.all[seed % 4]
+    size = QuestionCount.of([4, 6, 12][seed % 3]) else panic("it's from 4 to 12")
+    tally =
+      made_up_tally(size, visits, seed, (question, position) => crowd.risk(question, position))
+    var kept = List.filled_by(size, question => Size(question))
+    for _ in 0..=dice.below(size - 1) { _ = kept.remove(dice.below(kept.size)) }
+
+    estimate = finishing_share(tally, kept) else continue
+    truth = true_share(kept, (question, position) => crowd.risk(question, position))
+    estimates += 1
+    if (estimate - truth).abs() <= margin { close += 1 }
+  }
+
+  expect estimates >= 230 and close * 10 >= estimates * 9
+}
