@@ -1,13 +1,7 @@
 # Notes
 
 ## Open questions
-- **May a visitor skip a question?** The brief doesn't say. They can't, since a skip would hide the
-  very reluctance that the survey measures. An evaluator can offer "Rather not say" as a choice.
-- **When does a session expire?** The brief gives no time. Each survey has its own, from 30 seconds
-  to 10 minutes without an answer or any typing, and it's a minute unless an evaluator changes it.
-- **Is a session that a power cut or an outage ends a walk-away?** The server can't tell the two
-  apart, so it is. An outage falls on no question in particular. If an answer is saved but its
-  reply never arrives, the visit counts against the question that the server moved it on to.
+None.
 
 ## Rules that always hold
 A *visit* is what the brief calls a session: one visitor's go at one survey.
@@ -39,8 +33,17 @@ Figures:
    against no other.
 10. A question or a position that a visitor never reached is left out of its rate.
 11. A visit that's still going is in no rate.
+12. Unticking a question never lowers the figure, so no shorter version is given fewer finishers
+    than the whole survey really had.
+13. With many visits, the estimate is close to what happens when the shorter version is really run.
+    If that version would really do worse than a longer one, rule 12 comes first.
 
 ## Other rules that a user would notice
+- A visitor can't skip a question. An evaluator can offer "Rather not say" as a choice.
+- Each survey has its own time limit, from 30 seconds to 10 minutes without an answer or any typing.
+  It's a minute unless an evaluator changes it.
+- A visit that a power cut or an outage ends is a walk-away. If an answer is saved but its reply
+  never arrives, the visit counts against the question that the server moved it on to.
 - A visitor who presses "I'd like to stop" or "Start again" has walked away at once. One who reloads
   or closes the page can't resume, and has walked away when their visit expires.
 - The page asks "Still there?" for the last 15 seconds, and returns to its welcome 8 seconds after a
