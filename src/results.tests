@@ -274,3 +274,12 @@ test "every screen of a twelve-question survey fits a phone" with test_tabs {
     }
   })
 }
+
+test "the chart of lengths has its label under its middle" with test_tabs {
+  play(() => {
+    tab = signed_in("admin").open_tab("/example")
+    tab.resize(1280, 800)
+    (chart, label) = (tab.bounding_box(css(".by-length ol")), tab.bounding_box(css(".axis-label")))
+    expect (label.x + label.width / 2.0 - chart.x - chart.width / 2.0).abs() < 1.0
+  })
+}
