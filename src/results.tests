@@ -275,11 +275,27 @@ test "every screen of a twelve-question survey fits a phone" with test_tabs {
   })
 }
 
-test "the chart of lengths has its label under its middle" with test_tabs {
+// The look limits a paragraph's width, so centering its words doesn't center them on the page.
+test "each paragraph that should be centered is, at any width" with test_tabs {
+  set_time_limit(2m)
   play(() => {
-    tab = signed_in("admin").open_tab("/example")
-    tab.resize(1280, 800)
-    (chart, label) = (tab.bounding_box(css(".by-length ol")), tab.bounding_box(css(".axis-label")))
-    expect (label.x + label.width / 2.0 - chart.x - chart.width / 2.0).abs() < 1.0
+    admin = signed_in("admin")
+    (visited, unvisited) = (after_seven_visits(admin), opened(admin, ["A", "B"]))
+    tab = admin.open_tab("/")
+    screens: List<(Text, Str, Str)> = [
+      ("/surveys/{unvisited}", ".empty", ".empty p"),
+      ("/surveys/{unvisited}/shorter", ".empty", ".empty p"),
+      ("/surveys/{visited}/shorter", ".by-length ol", ".axis-label"),
+      ("/example", ".by-length ol", ".axis-label"),
+    ]
+
+    for (address, frame, words) in screens {
+      tab.visit(address)
+      for width in [360, 800, 1280, 1920] {
+        tab.resize(width, 800)
+        (outer, inner) = (tab.bounding_box(css(frame)), tab.bounding_box(css(words)))
+        expect (inner.x + inner.width / 2.0 - outer.x - outer.width / 2.0).abs() < 1.0
+      }
+    }
   })
 }
