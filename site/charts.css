@@ -15,7 +15,7 @@
 .column-chart li > div { display: flex; align-items: end; justify-content: center; height: 12rem; margin-bottom: .4rem; padding-top: 1.6rem; border-bottom: 1px solid var(--border) }
 .column-chart li span { position: relative; width: min(70%, 6rem); border-radius: .25rem .25rem 0 0; background: var(--ink); transition: height .4s }
 .column-chart b { position: absolute; inset: auto -1rem 100%; padding-bottom: .15rem; font-weight: 600 }
-.axis-label { margin: -.5rem 0 0; color: var(--muted-foreground); font-size: .875rem; text-align: center }
+.axis-label { width: fit-content; margin: -.5rem auto 0; color: var(--muted-foreground); font-size: .875rem }
 .column-chart small { padding-inline: .2rem; color: var(--muted-foreground) }
 
 .rate-grid th:not(:first-child) { text-align: center }
