@@ -1,5 +1,7 @@
 // Counts where a survey's visitors walked away. Only visits that are over are counted, so each
 // trail here is either complete, or stops at the question that its visitor left.
+part tally_proofs
+
 import ./trail { QuestionCount, Trail }
 
 // How many visits ended with the same trail.
@@ -44,6 +46,17 @@ pub fn Tally.of(size: QuestionCount, groups: [Group]) -> Tally {
         == visits_where(groups, trail => position < trail.size and position == trail.answered)
   }
 
+  claim result.cells.size == size and result.cells.all(row => row.size == size)
+  claim every question in 0..size {
+    every position in 0..size {
+      result.cells[question][position].reached
+          == visits_where(groups, trail => was_shown_at(trail, question, position))
+        and result.cells[question][position].quit == visits_where(groups, trail => {
+          was_shown_at(trail, question, position) and position == trail.answered
+        })
+    }
+  }
+
   claim every index in 0..size {
     result.would_finish.get(index) == visits_where(groups, trail => trail.answered >= index + 1)
   }
@@ -51,6 +64,9 @@ pub fn Tally.of(size: QuestionCount, groups: [Group]) -> Tally {
   // No rate is ever below 0% or above 100%.
   claim every rate in result.by_question { 0 <= rate.quit <= rate.reached <= result.visits }
   claim every rate in result.by_position { 0 <= rate.quit <= rate.reached <= result.visits }
+  claim every row in result.cells {
+    every rate in row { 0 <= rate.quit <= rate.reached <= result.visits }
+  }
 
   Tally {
     visits: count(groups, _ => true),
@@ -79,11 +95,12 @@ fn position_rate(groups: [Group], position: Size) -> Rate {
 }
 
 fn cell_rate(groups: [Group], question: Size, position: Size) -> Rate {
-  asked_there = groups.filter(group => {
-    position < group.trail.size and group.trail.question_at(position) == question
-  })
-
-  position_rate(asked_there, position)
+  Rate {
+    reached: count(groups, trail => reached_cell(trail, question, position)),
+    quit: count(groups, trail => {
+      reached_cell(trail, question, position) and quit_at_position(trail, position)
+    }),
+  }
 }
 
 fn count(groups: [Group], includes: fn(Trail) -> Bool) -> Int {
@@ -109,6 +126,10 @@ fn quit_at_position(trail: Trail, position: Size) -> Bool {
   not trail.is_complete() and position == trail.answered
 }
 
+fn reached_cell(trail: Trail, question: Size, position: Size) -> Bool {
+  reached_position(trail, position) and trail.question_at(position) == question
+}
+
 // ## What the claims mean
 
 spec fn visits_where(groups: [Group], includes: fn(Trail) -> Bool) -> Int {
@@ -124,15 +145,10 @@ spec fn was_shown(trail: Trail, question: Int) -> Bool {
   }
 }
 
-spec fn was_shown_last(trail: Trail, question: Int) -> Bool {
-  trail.answered < trail.size and asked_at(trail, trail.answered) == question
+spec fn was_shown_at(trail: Trail, question: Int, position: Int) -> Bool {
+  position < trail.size and position <= trail.answered and asked_at(trail, position) == question
 }
 
-// A visitor is never blamed on two questions, on one that they didn't reach, or after finishing.
-pub proof fn blames_fairly(trail: Trail, question: Size, other: Size) {
-  claim if quit_at_question(trail, question) {
-    trail.answered < trail.size
-      and reached_question(trail, question)
-      and (other == question or not quit_at_question(trail, other))
-  }
+spec fn was_shown_last(trail: Trail, question: Int) -> Bool {
+  trail.answered < trail.size and asked_at(trail, trail.answered) == question
 }

@@ -1,0 +1,84 @@
+// The figures in a tally agree with one another. Nothing calls these, but `stet prove` proves them.
+part of tally
+
+// A visitor is never blamed on two questions, on one that they didn't reach, or after finishing.
+pub proof fn blames_fairly(trail: Trail, question: Size, other: Size) {
+  claim if quit_at_question(trail, question) {
+    trail.answered < trail.size
+      and reached_question(trail, question)
+      and (other == question or not quit_at_question(trail, other))
+  }
+}
+
+// Every walk-away is counted exactly once among the questions, and once among the positions.
+pub proof fn loses_no_walk_away(size: QuestionCount, groups: [Group]) {
+  require groups.all(group => group.trail.size == size)
+
+  spec tally = Tally.of(size, groups)
+  claim tally.by_question.sum(rate => rate.quit) == tally.visits - tally.finished
+  claim tally.by_position.sum(rate => rate.quit) == tally.visits - tally.finished
+
+  sorts_into(tally.by_question, rate => rate.quit, groups, trail => {
+    if trail.answered < trail.size { asked_at(trail, trail.answered) } else { -1 }
+  })
+
+  sorts_into(tally.by_position, rate => rate.quit, groups, trail => {
+    if trail.answered < trail.size { trail.answered } else { -1 }
+  })
+}
+
+// Each row of the grid adds up to its question's rate.
+pub proof fn rows_add_up(size: QuestionCount, groups: [Group], question: Size) {
+  require groups.all(group => group.trail.size == size) and question < size
+
+  spec tally = Tally.of(size, groups)
+  claim tally.cells[question].sum(cell => cell.reached) == tally.by_question[question].reached
+  claim tally.cells[question].sum(cell => cell.quit) == tally.by_question[question].quit
+
+  prove every group in groups {
+    was_shown(group.trail, question) == reached_question(group.trail, question)
+  }
+
+  sorts_into(tally.cells[question], cell => cell.reached, groups, trail => {
+    position = question - trail.first + if question < trail.first { trail.size } else { 0 }
+    if position <= trail.answered { position } else { -1 }
+  })
+
+  sorts_into(tally.cells[question], cell => cell.quit, groups, trail => {
+    if was_shown_last(trail, question) { trail.answered } else { -1 }
+  })
+}
+
+// Each column of the grid adds up to its position's rate.
+pub proof fn columns_add_up(size: QuestionCount, groups: [Group], position: Size) {
+  require groups.all(group => group.trail.size == size) and position < size
+
+  spec tally = Tally.of(size, groups)
+  claim tally.cells.sum(row => row[position].reached) == tally.by_position[position].reached
+  claim tally.cells.sum(row => row[position].quit) == tally.by_position[position].quit
+
+  sorts_into(tally.cells, row => row.get(position)?.reached else 0, groups, trail => {
+    if position <= trail.answered { asked_at(trail, position) } else { -1 }
+  })
+
+  sorts_into(tally.cells, row => row.get(position)?.quit else 0, groups, trail => {
+    if position == trail.answered { asked_at(trail, position) } else { -1 }
+  })
+}
+
+// If each bin counts the visits that `bin_of` sends to it, then together they count each visit that
+// has a bin, once.
+proof fn sorts_into<T: Exact>(
+  bins: [T],
+  amount: fn(T) -> Int,
+  groups: [Group],
+  bin_of: fn(Trail) -> Int,
+) {
+  require every at in 0..bins.size {
+    amount(bins[at]) == visits_where(groups, trail => bin_of(trail) == at)
+  }
+
+  claim bins.sum(amount) == visits_where(groups, trail => 0 <= bin_of(trail) < bins.size)
+
+  if bins.size > 0 { sorts_into(bins[..bins.size - 1], amount, groups, bin_of) }
+}
