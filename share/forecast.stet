@@ -7,12 +7,25 @@
 // Luck can push a factor above 1, as if a question kept people from leaving. So a version is given
 // the best figure of any that has all of its questions, including the whole survey's counted one.
 import ./diagnosis { min_visits }
-import ./tally { Rate, Tally }
+import ./tally { crowd_only_thins, finishers_reach_all, Group, Rate, Tally }
+import ./trail { QuestionCount }
 
 const fitting_rounds = 50
 
 // `kept` has each question at most once. Gives none if too little has been seen to go on.
 pub fn finishing_share(tally: Tally, kept: [Size]) -> F64? {
+  require are_among(kept, tally.size())
+
+  // It takes 30 visits, someone who got as far as the last position, and someone who was shown each
+  // question.
+  claim (result is not none)
+    == (tally.visits >= 30
+      and kept.size > 0
+      and tally.by_position[kept.size - 1].reached != 0
+      and every question in kept { tally.by_question[question].reached != 0 })
+
+  claim if result is some(share) { 0.0 <= share <= 1.0 }
+
   // Those who finished the whole survey would have finished any part of it.
   claim if result is some(share) { share >= F64(tally.finished) / F64(tally.visits) }
 
@@ -23,8 +36,14 @@ pub fn finishing_share(tally: Tally, kept: [Size]) -> F64? {
   best_share(shorter_versions(tally), kept, F64(tally.finished) / F64(tally.visits))
 }
 
+// Whether these could be some of the questions of a survey that has `size`.
+fn are_among(questions: [Size], size: Size) -> Bool {
+  questions.size <= size and questions.all(question => question < size)
+}
+
 // Unticking questions never lowers the figure.
 pub proof fn fewer_is_never_worse(tally: Tally, kept: [Size], fewer: [Size]) {
+  require are_among(kept, tally.size()) and are_among(fewer, tally.size())
   require fewer.all(question => kept.has(question))
 
   claim if finishing_share(tally, kept) is some(before)
@@ -33,8 +52,43 @@ pub proof fn fewer_is_never_worse(tally: Tally, kept: [Size], fewer: [Size]) {
   }
 }
 
+// Unticking questions never takes the figure away, until there are none left.
+pub proof fn fewer_still_has_a_figure(
+  size: QuestionCount,
+  groups: [Group],
+  kept: [Size],
+  fewer: [Size],
+) {
+  require are_among(kept, size)
+  require 0 < fewer.size <= kept.size and fewer.all(question => kept.has(question))
+
+  claim if Tally.of(size, groups) returns tally
+      and finishing_share(tally, kept) returns some(_)
+      and finishing_share(tally, fewer) returns figure {
+    figure is not none
+  }
+
+  crowd_only_thins(size, groups, fewer.size - 1, kept.size - 1)
+}
+
+// After 30 visits, one visitor who finished is enough for every version to have a figure.
+pub proof fn one_finisher_is_enough(size: QuestionCount, groups: [Group], kept: [Size]) {
+  require groups.all(group => group.trail.size == size)
+  require kept.size > 0 and are_among(kept, size)
+
+  claim if Tally.of(size, groups) returns tally
+      and tally.visits >= 30
+      and tally.finished > 0
+      and finishing_share(tally, kept) returns figure {
+    figure is not none
+  }
+
+  finishers_reach_all(size, groups)
+}
+
 // Some of a survey's questions, and the share who would finish them going by the factors alone.
-data Version { questions: List<Size>, share: F64 }
+type Version { questions: List<Size>, share: F64 }
+  claim not (@share > 1.0)
 
 fn Version.has_all(self, kept: [Size]) -> Bool { kept.all(question => @questions.has(question)) }
 

@@ -8,10 +8,13 @@ import ./trail { QuestionCount, Trail }
 pub data Group { trail: Trail, visits: Size }
 
 // Of those who `reached` a question or a position, how many `quit` there.
-pub data Rate { reached: Int, quit: Int }
+pub data Rate { reached: Int, quit: Int } where 0 <= quit <= reached
 
 // There's no rate for what nobody has reached, which isn't the same as a rate of 0.
 pub fn Rate.fraction(self) -> F64? {
+  claim (result is none) == (@reached == 0)
+  claim if result is some(share) { share == F64(@quit) / F64(@reached) and 0.0 <= share <= 1.0 }
+
   if @reached > 0 { F64(@quit) / F64(@reached) } else { none }
 }
 
@@ -25,6 +28,10 @@ pub data Tally {
   // How many visitors answered at least one question, at least two, and so on.
   would_finish: List<Int>,
 }
+  where 0 <= finished <= visits
+    and by_position.size == by_question.size
+    and cells.size == by_question.size
+    and cells.all(row => row.size == by_question.size)
 
 pub fn Tally.size(self) -> Size { @by_question.size }
 
