@@ -24,6 +24,11 @@ pub type Cause = question(Size) | length(Size) | first_screen
 
 // Gives none while it's too early to say.
 pub fn diagnose(tally: Tally) -> List<Finding>? {
+  claim (result is none) == (tally.visits < 30)
+  claim if result is some(findings) {
+    every finding in findings { is_fair(tally, finding) }
+  }
+
   if tally.visits < min_visits { return none }
 
   var findings = question_findings(tally)
@@ -38,8 +43,24 @@ pub fn diagnose(tally: Tally) -> List<Finding>? {
   findings
 }
 
+// A question or the length is only blamed on five walk-aways, at 1.3 times the usual rate. The rate
+// that's given for a question or the first screen is its own.
+spec fn is_fair(tally: Tally, finding: Finding) -> Bool {
+  Finding { cause, high, usual } = finding
+  stands_out = high.quit >= 5
+    and usual.reached > 0
+    and F64(high.quit) / F64(high.reached) >= F64(usual.quit) / F64(usual.reached) * 1.3
+  match cause {
+    :question(question) => stands_out and tally.by_question.get(question) == high
+    :length(from) => stands_out and 0 < from < tally.size()
+    :first_screen => tally.by_position.get(0) == high
+  }
+}
+
 // The worst question is set aside each time, so that it can't make a second one look normal.
 fn question_findings(tally: Tally) -> List<Finding> {
+  claim every finding in result { is_fair(tally, finding) }
+
   var findings = List<Finding>(), rest = List.filled_by(tally.size(), question => question)
   while rest.size >= 2 {
     strata = List.filled_by(tally.size(), position => rest.map(it => tally.cells[it][position]))
@@ -75,6 +96,8 @@ fn first_screen_finding(tally: Tally) -> Finding? {
 
 // Looks for the position from which visitors most clearly leave faster than they did before it.
 fn length_finding(tally: Tally, from: Size = 0) -> Finding? {
+  claim if result is some(finding) { is_fair(tally, finding) }
+
   if from + 1 >= tally.size() { return none }
   strata = tally.cells.map(row => row[from..].list())
   (turn, score) =
@@ -91,6 +114,8 @@ fn length_finding(tally: Tally, from: Size = 0) -> Finding? {
 
 // The candidate in `low..high` that has the highest score, and that score.
 fn standout(low: Size, high: Size, score_of: fn(Size) -> F64) -> (Size, F64) {
+  claim if low < high { low <= result.0 < high }
+
   var best = (low, score_of(low))
   for candidate in low + 1..high {
     score = score_of(candidate)
