@@ -37,6 +37,22 @@ pub fn visits_stay_over(before: State, after: State, now: Moment) -> Bool {
   })
 }
 
+pub fn visits_keep_ticket_and_start(before: State, after: State, now: Moment) -> Bool {
+  after.visits.all_changes(before.visits, (_, old_visit, new_visit) => {
+    visit = new_visit else return true
+    previous = old_visit else return visit.began == now
+    visit.ticket == previous.ticket and visit.began == previous.began
+  })
+}
+
+// Beginning, answering and staying are the only changes that leave a visit going.
+pub fn visits_get_the_time_limit(before: State, after: State, now: Moment) -> Bool {
+  after.visits.all_changes(before.visits, ((id, _), _, new_visit) => {
+    some(:underway(deadline)) = new_visit?.progress else return true
+    after.surveys.get(id) is some(survey) and deadline == now + 1s * survey.details.idle_seconds
+  })
+}
+
 pub fn visits_move_by_answering(before: State, after: State) -> Bool {
   after.visits.all_changes(before.visits, ((id, number), old_visit, new_visit) => {
     from = old_visit?.trail else return true

@@ -120,6 +120,18 @@ pub State is saved_state.Stored {
     )
     proved require kept_over
 
+    kept_identity = tx.keeps_rule(
+      "a visit keeps its ticket, and the time that it really began",
+      rules.visits_keep_ticket_and_start(before, after, tx.now),
+    )
+    proved require kept_identity
+
+    kept_timed = tx.keeps_rule(
+      "a visit that goes on is given its survey's time limit",
+      rules.visits_get_the_time_limit(before, after, tx.now),
+    )
+    proved require kept_timed
+
     kept_in_step = tx.keeps_rule(
       "a visit only moves on by answering the question shown",
       rules.visits_move_by_answering(before, after),

@@ -15,7 +15,7 @@ fn sample_survey(is_open: Bool = false, size: Size = 3) -> Survey {
 }
 
 // The rules are run at the epoch, so a visit that has no time left has just expired.
-fn sample_visit(first: Size, answered: Size = 0, time_left: Duration = 1s) -> Visit {
+fn sample_visit(first: Size, answered: Size = 0, time_left: Duration = 60s) -> Visit {
   Visit {
     ticket: "{first}",
     began: Moment.epoch(),
@@ -30,7 +30,7 @@ fn sample_state() -> State {
   sample.surveys.insert("draft", sample_survey())
   sample.surveys.insert("open", sample_survey(is_open: true))
   sample.visits.insert(("open", 0), sample_visit(0, time_left: 0s))
-  sample.visits.insert(("open", 1), sample_visit(1, answered: 1))
+  sample.visits.insert(("open", 1), sample_visit(1, answered: 1, time_left: 1s))
   sample.answers.insert(("open", 1, 1), sealed(:wrote("Mammoths")))
   sample
 }
@@ -90,9 +90,33 @@ test "a visit that has expired can only be ended" {
     .contains("isn't continued")
 }
 
+test "a visit keeps its ticket, and the time that it really began" {
+  (staying, other_time) = (sample_visit(1, answered: 1), Moment.epoch() + each(1ms, 1h))
+  expect broken_rule(db => db.visits.put(("open", 1), staying)) == ""
+  altered = each(Visit { ..staying, ticket: "new" }, Visit { ..staying, began: other_time })
+  expect broken_rule(db => db.visits.put(("open", 1), altered)).contains("keeps its ticket")
+  expect broken_rule(db => db.visits.put(("open", 1), altered.ended())).contains("keeps its ticket")
+  misdated = Visit { ..sample_visit(2), began: other_time }
+  expect broken_rule(db => db.visits.put(("open", 2), misdated)).contains("really began")
+}
+
+test "a visit that goes on is given its survey's time limit" {
+  time_left = each(0s, 59_999ms, 60_001ms, 1h)
+  expect broken_rule(db => db.visits.put(("open", 2), sample_visit(2, time_left: time_left)))
+    .contains("time limit")
+  expect broken_rule(db => db.visits.put(("open", 1), sample_visit(1, 1, time_left)))
+    .contains("time limit")
+  expect broken_rule(db => answer(edit db, 2, 1, sample_visit(1, 2, time_left)))
+    .contains("time limit")
+
+  // An answer that leaves the old deadline in place cuts its visitor short.
+  expect broken_rule(db => answer(edit db, 2, 1, sample_visit(1, 2, 1s))).contains("time limit")
+}
+
 test "a visit only moves on by answering the question shown" {
   expect broken_rule(db => answer(edit db, 2, 1, sample_visit(1, answered: 2))) == ""
-  moved = each(sample_visit(1, answered: 2), sample_visit(1), sample_visit(2, answered: 1))
+  restarted = Visit { ..sample_visit(2, answered: 1), ticket: "1" }
+  moved = each(sample_visit(1, answered: 2), sample_visit(1), restarted)
   expect broken_rule(db => db.visits.put(("open", 1), moved)).contains("only moves on")
   expect broken_rule(db => db.visits.remove(("open", 1))).contains("only moves on")
 }
