@@ -46,6 +46,13 @@ pub fn Format.options(self) -> List<Text> {
 }
 
 pub fn Format.accepts(self, answer: Answer) -> Bool {
+  claim result == match (self, answer) {
+    (:choice(lines), :picked(index)) => index < choices_in(lines).size
+    (:scale(_), :picked(index)) => index < 5
+    (:written, :wrote(_)) => true
+    else => false
+  }
+
   match answer {
     :picked(index) => index < @options().size
     :wrote(_) => self is :written

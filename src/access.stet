@@ -8,7 +8,7 @@ import server/private_rows { Private }
 import ../share/tally { Group, Tally }
 import ../share/trail { Trail }
 import ../share/wording { Answer }
-import ./state { State, Survey, VisitKey }
+import ./state { museum, State, Survey, VisitKey }
 import ./visit { Visit }
 
 // ## The museum's staff
@@ -87,9 +87,6 @@ pub fn live_visit(db: State, ticket: Str, now: Moment) -> (VisitKey, Visit) {
 }
 
 // ## Answers
-
-// Answers belong to the museum, so not even the visitor who gave one can read it back.
-const museum = "museum"
 
 pub fn sealed(take answer: Answer) -> Private<Answer> { Private(museum, answer) }
 

@@ -17,8 +17,9 @@ import ./people
 import ./routes
 import ./state { database }
 
-// Only access.answers can look inside a saved answer, and it needs someone who is signed in.
-claim never uses private_rows.read_as except [access.answers]
+// Only access.answers can give out a saved answer, and it needs someone who is signed in. The
+// invariants look inside one too, but only to see that it fits its question.
+claim never uses private_rows.read_as except [access.answers, state.State.invariants]
 
 fn main() {
   system.private_file_modes()  // so that this machine's other users can't read what it saves

@@ -1,6 +1,8 @@
 // What each of `State.rules` means. Each compares the State before a change with the one after, and
 // a row is none before it's added and after it's removed.
+import server/private_rows { Reader }
 import ../share/trail { Trail }
+import ../share/wording { Format }
 import ./state { State }
 import ./visit { Visit }
 
@@ -77,4 +79,27 @@ pub fn answers_stay_as_given(before: State, after: State, may_remove: Bool) -> B
   after.answers.all_changes(before.answers, (_, old_answer, new_answer) => {
     old_answer is none or (new_answer is none and may_remove)
   })
+}
+
+pub fn only_written_answers_go(before: State, after: State) -> Bool {
+  after.answers.all_changes(before.answers, ((id, question, _), _, new_answer) => {
+    new_answer is not none or format_of(before, id, question) is some(:written)
+  })
+}
+
+// ## Invariants
+// A start tests these with an empty `before`, so that every saved row counts as new.
+
+pub fn new_answers_fit(before: State, after: State, reader: Reader) -> Bool {
+  after.answers.all_changes(before.answers, ((id, question, number), _, new_answer) => {
+    stored = new_answer else return true
+    after.visits.has((id, number))
+      and format_of(after, id, question) is some(format)
+      and stored.read(reader) is some(given)
+      and format.accepts(given)
+  })
+}
+
+fn format_of(db: State, survey_id: Str, question: Int) -> Format? {
+  (try db.surveys.get(survey_id)).questions.get(question)?.wording.format
 }

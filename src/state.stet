@@ -30,6 +30,9 @@ pub type VisitKey = (Text, Int)
 // A survey's id, the question's index, and the visit's number.
 pub type AnswerKey = (Text, Int, Int)
 
+// Answers belong to the museum, so not even the visitor who gave one can read it back.
+pub const museum = "museum"
+
 pub data VisitIndexes {
   ticket: store.Index<Text>,
   deadline: store.Due,
@@ -149,5 +152,20 @@ pub State is saved_state.Stored {
       rules.answers_stay_as_given(before, after, is_evaluator),
     )
     proved require kept_as_given
+
+    kept_picks = tx.keeps_rule(
+      "only a written answer is removed",
+      rules.only_written_answers_go(before, after),
+    )
+    proved require kept_picks
+  }
+
+  // These run after every change too, and on all the saved rows when a new release starts.
+  fn invariants(before: State, after: State, edit checks: saved_state.Checks) {
+    kept_fitting = checks.keeps_rule(
+      "an answer has a visit, and fits its question",
+      rules.new_answers_fit(before, after, private_rows.read_as(museum)),
+    )
+    proved require kept_fitting
   }
 }

@@ -1,14 +1,14 @@
 // These tests break each rule in `State.rules` on purpose. The mutations never do, so nothing else
 // would notice if a rule were weakened or removed.
 
-import ../share/wording { Wording }
+import ../share/wording { Format, ScaleEnds, Wording }
 import ./access { sealed }
 import ../share/trail { Trail }
 
-fn sample_survey(is_open: Bool = false, size: Size = 3) -> Survey {
+fn sample_survey(is_open: Bool = false, size: Size = 3, format: Format = :written) -> Survey {
   questions = List.filled_by(size, index => Question {
     id: "{index}",
-    wording: Wording { prompt: "Why?", format: :written },
+    wording: Wording { prompt: "Why?", format },
   })
 
   Survey { details: Details { title: "Ice Age" }, author_id: "eve", questions, is_open }
@@ -25,24 +25,29 @@ fn sample_visit(first: Size, answered: Size = 0, time_left: Duration = 60s) -> V
 }
 
 // In the open survey, visit 0 has expired, and visit 1 has answered question 1 and is showing 2.
-fn sample_state() -> State {
+fn sample_state(format: Format = :written) -> State {
   var sample = State {}
   sample.surveys.insert("draft", sample_survey())
-  sample.surveys.insert("open", sample_survey(is_open: true))
+  sample.surveys.insert("open", sample_survey(is_open: true, format: format))
   sample.visits.insert(("open", 0), sample_visit(0, time_left: 0s))
   sample.visits.insert(("open", 1), sample_visit(1, answered: 1, time_left: 1s))
-  sample.answers.insert(("open", 1, 1), sealed(:wrote("Mammoths")))
+  given: Answer = if format is :written { :wrote("Mammoths") } else { :picked(0) }
+  sample.answers.insert(("open", 1, 1), sealed(given))
   sample
 }
 
-fn answer(edit db: State, question: Int, number: Int, visit: Visit) {
-  db.answers.put(("open", question, number), sealed(:wrote("Ice")))
+fn answer(edit db: State, question: Int, number: Int, visit: Visit, given: Answer = :wrote("Ice")) {
+  db.answers.put(("open", question, number), sealed(given))
   db.visits.put(("open", number), visit)
 }
 
 // Returns the name of the rule that an edit to the sample breaks, or "" if it's allowed.
-fn broken_rule(role: Role = :curator, make_edit: fn(edit State)) -> Text {
-  before = sample_state()
+fn broken_rule(
+  role: Role = :curator,
+  format: Format = :written,
+  make_edit: fn(edit State),
+) -> Text {
+  before = sample_state(format)
   var after = copy before, tx = saved_state.fake_tx("me", Moment.epoch(), role.rank())
   make_edit(edit after)
   saved_state.run_rules(before, after, edit tx)
@@ -132,4 +137,24 @@ test "no answer is reworded, and only an evaluator removes one" {
   expect broken_rule(db => db.answers.remove(key)).contains("no answer is reworded")
   expect broken_rule(Role.admin, db => db.answers.put(key, sealed(:wrote("Ice"))))
     .contains("no answer is reworded")
+}
+
+test "only a written answer is removed" {
+  format = each(Format.choice("Yes\nNo"), Format.scale(ScaleEnds {}))
+  expect broken_rule(Role.admin, format, db => db.answers.remove(("open", 1, 1)))
+    .contains("only a written answer")
+}
+
+test "an answer fits its question" {
+  (format, fitting, misfit) = each(
+    (Format.choice("Yes\nNo"), Answer.picked(1), Answer.picked(2)),
+    (Format.choice("Yes\nNo"), Answer.picked(0), Answer.wrote("Yes")),
+    (Format.scale(ScaleEnds {}), Answer.picked(4), Answer.picked(5)),
+    (Format.written, Answer.wrote("Ice"), Answer.picked(0)),
+  )
+
+  moved = sample_visit(1, answered: 2)
+  expect broken_rule(format: format, db => answer(edit db, 2, 1, moved, fitting)) == ""
+  expect broken_rule(format: format, db => answer(edit db, 2, 1, moved, misfit))
+    .contains("fits its question")
 }
