@@ -3,7 +3,7 @@
 import server/private_rows { Reader }
 import ../share/trail { Trail }
 import ../share/wording { Format }
-import ./state { State }
+import ./state { State, VisitKey }
 import ./visit { Visit }
 
 pub fn questions_are_fixed(before: State, after: State) -> Bool {
@@ -90,6 +90,13 @@ pub fn only_written_answers_go(before: State, after: State) -> Bool {
 // ## Invariants
 // A start tests these with an empty `before`, so that every saved row counts as new.
 
+pub fn new_visits_fit(before: State, after: State) -> Bool {
+  after.visits.all_changes(before.visits, ((id, _), old_visit, new_visit) => {
+    (none, some(begun)) = (old_visit, new_visit) else return true
+    after.surveys.get(id)?.questions.size == begun.trail.size and after.visits.has((id, 0))
+  })
+}
+
 pub fn new_answers_fit(before: State, after: State, reader: Reader) -> Bool {
   after.answers.all_changes(before.answers, ((id, question, number), _, new_answer) => {
     stored = new_answer else return true
@@ -103,3 +110,16 @@ pub fn new_answers_fit(before: State, after: State, reader: Reader) -> Bool {
 fn format_of(db: State, survey_id: Str, question: Int) -> Format? {
   (try db.surveys.get(survey_id)).questions.get(question)?.wording.format
 }
+
+// What the results take for granted: each visit's survey is there, has as many questions as the
+// visit does, and has a visit numbered 0.
+pub spec fn visits_fit(db: State) -> Bool {
+  every key: VisitKey {
+    if db.visits.row(key) is some(visit) {
+      db.surveys.row(key.0)?.questions.size == visit.trail.size
+        and db.visits.row((key.0, 0)) is not none
+    }
+  }
+}
+
+pub proof fn visits_fit_at_first() { claim visits_fit(State {}) }

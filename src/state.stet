@@ -167,5 +167,8 @@ pub State is saved_state.Stored {
       rules.new_answers_fit(before, after, private_rows.read_as(museum)),
     )
     proved require kept_fitting
+
+    checks.guard_rule("a visit fits its survey", rules.new_visits_fit(before, after))
+    proved require if rules.visits_fit(before) and checks.have_passed() { rules.visits_fit(after) }
   }
 }

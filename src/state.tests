@@ -158,3 +158,20 @@ test "an answer fits its question" {
   expect broken_rule(format: format, db => answer(edit db, 2, 1, moved, misfit))
     .contains("fits its question")
 }
+
+// A start tests the invariants in this way, on rows that another release may have saved.
+test "saved rows that don't belong together are found" {
+  var saved = sample_state()
+  reader = private_rows.read_as(museum)
+  expect rules.new_visits_fit(State {}, saved) and rules.new_answers_fit(State {}, saved, reader)
+
+  match each(0..3) {
+    0 => saved.surveys.put("open", sample_survey(size: 2))
+    1 => saved.surveys.remove("open")
+    else => saved.visits.remove(("open", 0))
+  }
+
+  expect not rules.new_visits_fit(State {}, saved)
+  saved.visits.remove(("open", 1))
+  expect not rules.new_answers_fit(State {}, saved, reader)
+}
