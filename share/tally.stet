@@ -36,37 +36,7 @@ pub data Tally {
 pub fn Tally.size(self) -> Size { @by_question.size }
 
 pub fn Tally.of(size: QuestionCount, groups: [Group]) -> Tally {
-  claim result.visits == groups.sum(group => group.visits)
-  claim result.finished == visits_where(groups, trail => trail.answered == trail.size)
-  claim result.by_question.size == size and result.by_position.size == size
-  claim every question in 0..size {
-    result.by_question[question].reached
-        == visits_where(groups, trail => was_shown(trail, question))
-      and result.by_question[question].quit
-        == visits_where(groups, trail => was_shown_last(trail, question))
-  }
-
-  claim every position in 0..size {
-    result.by_position[position].reached
-        == visits_where(groups, trail => position < trail.size and position <= trail.answered)
-      and result.by_position[position].quit
-        == visits_where(groups, trail => position < trail.size and position == trail.answered)
-  }
-
-  claim result.cells.size == size and result.cells.all(row => row.size == size)
-  claim every question in 0..size {
-    every position in 0..size {
-      result.cells[question][position].reached
-          == visits_where(groups, trail => was_shown_at(trail, question, position))
-        and result.cells[question][position].quit == visits_where(groups, trail => {
-          was_shown_at(trail, question, position) and position == trail.answered
-        })
-    }
-  }
-
-  claim every index in 0..size {
-    result.would_finish.get(index) == visits_where(groups, trail => trail.answered >= index + 1)
-  }
+  claim result.describes(size, groups)
 
   // No rate is ever below 0% or above 100%.
   claim every rate in result.by_question { 0 <= rate.quit <= rate.reached <= result.visits }
@@ -139,7 +109,38 @@ fn reached_cell(trail: Trail, question: Size, position: Size) -> Bool {
 
 // ## What the claims mean
 
-spec fn visits_where(groups: [Group], includes: fn(Trail) -> Bool) -> Int {
+// Every figure is the number of these visits that it says it is.
+pub spec fn Tally.describes(self, size: Int, groups: [Group]) -> Bool {
+  @visits == visits_where(groups, _ => true)
+    and @finished == visits_where(groups, trail => trail.answered == trail.size)
+    and @by_question.size == size
+    and @would_finish.size == size
+    and every question in 0..size {
+      @by_question[question].reached == visits_where(groups, trail => was_shown(trail, question))
+        and @by_question[question].quit
+          == visits_where(groups, trail => was_shown_last(trail, question))
+    }
+    and every position in 0..size {
+      @by_position[position].reached
+          == visits_where(groups, trail => position < trail.size and position <= trail.answered)
+        and @by_position[position].quit
+          == visits_where(groups, trail => position < trail.size and position == trail.answered)
+    }
+    and every question in 0..size {
+      every position in 0..size {
+        @cells[question][position].reached
+            == visits_where(groups, trail => was_shown_at(trail, question, position))
+          and @cells[question][position].quit == visits_where(groups, trail => {
+            was_shown_at(trail, question, position) and position == trail.answered
+          })
+      }
+    }
+    and every index in 0..size {
+      @would_finish[index] == visits_where(groups, trail => trail.answered >= index + 1)
+    }
+}
+
+pub spec fn visits_where(groups: [Group], includes: fn(Trail) -> Bool) -> Int {
   groups.sum(group => if includes(group.trail) { group.visits } else { 0 })
 }
 
@@ -158,4 +159,11 @@ spec fn was_shown_at(trail: Trail, question: Int, position: Int) -> Bool {
 
 spec fn was_shown_last(trail: Trail, question: Int) -> Bool {
   trail.answered < trail.size and asked_at(trail, trail.answered) == question
+}
+
+// Both lists hold the same visits, however those are grouped or ordered.
+pub spec fn same_visits(a: [Group], b: [Group]) -> Bool {
+  every trail: Trail {
+    visits_where(a, it => it == trail) == visits_where(b, it => it == trail)
+  }
 }

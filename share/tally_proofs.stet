@@ -105,3 +105,89 @@ pub proof fn finishers_reach_all(size: QuestionCount, groups: [Group]) {
     }
   }
 }
+
+// So a tally of groups is also the tally of their visits, taken one at a time.
+pub proof fn grouping_changes_nothing(tally: Tally, size: Int, a: [Group], b: [Group]) {
+  require tally.describes(size, a) and same_visits(a, b)
+
+  claim tally.describes(size, b)
+
+  same_count(a, b, _ => true)
+  same_count(a, b, trail => trail.answered == trail.size)
+  prove every question in 0..size {
+    tally.by_question[question].reached == visits_where(b, trail => was_shown(trail, question))
+      and tally.by_question[question].quit
+        == visits_where(b, trail => was_shown_last(trail, question))
+  } by {
+    same_count(a, b, trail => was_shown(trail, question))
+    same_count(a, b, trail => was_shown_last(trail, question))
+  }
+
+  prove every position in 0..size {
+    tally.by_position[position].reached
+        == visits_where(b, trail => position < trail.size and position <= trail.answered)
+      and tally.by_position[position].quit
+        == visits_where(b, trail => position < trail.size and position == trail.answered)
+      and tally.would_finish[position] == visits_where(b, trail => trail.answered >= position + 1)
+  } by {
+    same_count(a, b, trail => position < trail.size and position <= trail.answered)
+    same_count(a, b, trail => position < trail.size and position == trail.answered)
+    same_count(a, b, trail => trail.answered >= position + 1)
+  }
+
+  prove every question in 0..size {
+    every position in 0..size {
+      tally.cells[question][position].reached
+          == visits_where(b, trail => was_shown_at(trail, question, position))
+        and tally.cells[question][position].quit == visits_where(
+          b,
+          trail => was_shown_at(trail, question, position) and position == trail.answered,
+        )
+    }
+  } by {
+    same_count(a, b, trail => was_shown_at(trail, question, position))
+    same_count(
+      a,
+      b,
+      trail => was_shown_at(trail, question, position) and position == trail.answered,
+    )
+  }
+}
+
+proof fn same_count(a: [Group], b: [Group], includes: fn(Trail) -> Bool) {
+  require same_visits(a, b)
+
+  claim visits_where(a, includes) == visits_where(b, includes)
+
+  same_count_among(a, b, includes, (a + b).map(group => group.trail))
+}
+
+proof fn same_count_among(a: [Group], b: [Group], includes: fn(Trail) -> Bool, trails: [Trail]) {
+  require same_visits(a, b)
+
+  claim visits_where(a, it => includes(it) and trails.has(it))
+    == visits_where(b, it => includes(it) and trails.has(it))
+
+  last = trails.last() else return
+  earlier = trails[..trails.size - 1]
+  same_count_among(a, b, includes, earlier)
+  one_more_trail(a, includes, trails)
+  one_more_trail(b, includes, trails)
+}
+
+proof fn one_more_trail(groups: [Group], includes: fn(Trail) -> Bool, trails: [Trail]) {
+  require trails.size > 0
+
+  spec earlier = trails[..trails.size - 1]
+  spec last = trails[trails.size - 1]
+  claim visits_where(groups, it => includes(it) and trails.has(it))
+    == visits_where(groups, it => includes(it) and earlier.has(it))
+      + if includes(last) and not earlier.has(last) {
+        visits_where(groups, it => it == last)
+      } else {
+        0
+      }
+
+  prove every it: Trail { trails.has(it) == (earlier.has(it) or it == last) }
+  if groups.size > 0 { one_more_trail(groups[..groups.size - 1], includes, trails) }
+}

@@ -5,9 +5,9 @@
 import calls
 import server/backend { Staff, User }
 import server/private_rows { Private }
-import ../share/tally { Group, Tally }
-import ../share/trail { Trail }
+import ../share/tally { Tally }
 import ../share/wording { Answer }
+import ./counting
 import ./state { museum, State, Survey, VisitKey }
 import ./visit { Visit }
 
@@ -28,20 +28,7 @@ pub fn visits(db: State, _reader: User, survey_id: Str) -> Map<Int, Visit> {
 }
 
 // Gives none if the survey hasn't had a visitor.
-pub fn tally(db: State, _reader: User, survey_id: Str) -> Tally? {
-  size = (try db.visits.get((survey_id, 0))).trail.size
-  var groups = List<Group>()
-  for first in 0..size {
-    for answered in 0..=size {
-      visits = db.visits.count_by(it => it.ending, (survey_id, first, answered))
-      if visits > 0 {
-        groups.push(Group { trail: Trail { size, first, answered }, visits })
-      }
-    }
-  }
-
-  Tally.of(size, groups)
-}
+pub fn tally(db: State, _reader: User, survey_id: Str) -> Tally? { counting.tally(db, survey_id) }
 
 pub fn survey_to_run(db: State, evaluator: Staff, id: Str) -> Survey {
   survey(db, User.of_staff(evaluator), id)

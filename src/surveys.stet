@@ -6,6 +6,7 @@ import ../share/tally { Tally }
 import ../share/wording { min_questions, Question }
 import ./access
 import ./account
+import ./counting { is_countable, is_tally_of }
 import ./state { Stage, State, Survey }
 
 pub data ListedSurvey {
@@ -18,6 +19,10 @@ pub data ListedSurvey {
 }
 
 export query list(user: User, db: State) -> List<ListedSurvey> {
+  claim if is_countable(db) {
+    succeeds and every listed in result { is_tally_of(listed.tally, db, listed.id) }
+  }
+
   access.surveys(db, user).map(((id, survey)) => ListedSurvey {
     id,
     title: survey.details.title,

@@ -1,0 +1,144 @@
+// Counts a survey's saved visits from an index, without reading each one.
+import ../share/tally { Group, grouping_changes_nothing, same_visits, Tally, visits_where }
+import ../share/trail { QuestionCount, Trail }
+import ./rules
+import ./state { State, VisitKey }
+import ./visit { Visit }
+
+pub fn tally(db: State, survey_id: Str) -> Tally? {
+  claim if is_countable(db) { is_tally_of(result, db, survey_id) }
+
+  size = (try db.visits.get((survey_id, 0))).trail.size
+  groups = groups_of(db, survey_id, size)
+  counted = Tally.of(size, groups)
+  proof if is_countable(db) {
+    grouping_changes_nothing(counted, size, groups, ended_visits(db, survey_id))
+  }
+
+  counted
+}
+
+// Whether they're over or not.
+pub fn visit_count(db: State, survey_id: Str) -> Int {
+  claim if is_countable(db) {
+    result == db.visits.entries().count(((key, _)) => key.0 == survey_id)
+  }
+
+  walk = db.visits.all().under(survey_id)
+  spec found = walk.rows_left()
+  prove found.size() <= db.visits.contents().size()
+  proof if is_countable(db) {
+    counts_rows(db, found.keys(), (key, _) => key.0 == survey_id)
+  }
+
+  walk.count()
+}
+
+fn groups_of(db: State, survey_id: Str, size: QuestionCount) -> List<Group> {
+  spec applies = is_countable(db) and db.surveys.row(survey_id)?.questions.size == size
+  claim if applies { same_visits(result, ended_visits(db, survey_id)) }
+
+  var groups = List<Group>()
+  for first in 0..size {
+    invariant if applies {
+      every trail: Trail {
+        visits_where(groups, it => it == trail)
+          == if trail.size == size and trail.first < first {
+            ended_with(db, survey_id, trail)
+          } else {
+            0
+          }
+      }
+    }
+
+    for answered in 0..size + 1 {
+      invariant if applies {
+        every trail: Trail {
+          visits_where(groups, it => it == trail)
+            == if trail.size == size
+                and (trail.first < first or (trail.first == first and trail.answered < answered)) {
+                  ended_with(db, survey_id, trail)
+                } else {
+                  0
+                }
+        }
+      }
+
+      trail = Trail { size, first, answered }
+      visits = count_ended_with(db, survey_id, trail)
+      if visits > 0 { groups.push(Group { trail, visits }) }
+    }
+  }
+
+  groups
+}
+
+fn count_ended_with(db: State, survey_id: Str, trail: Trail) -> Int {
+  spec applies = is_countable(db) and db.surveys.row(survey_id)?.questions.size == trail.size
+  claim if applies { result == ended_with(db, survey_id, trail) }
+
+  ending = (survey_id, trail.first, trail.answered)
+  count = db.visits.count_by(it => it.ending, ending)
+  spec found = db.visits.rows_with(it => it.ending, ending)
+  proof if applies {
+    prove every key: VisitKey {
+      found.has(key)
+        == (db.visits.row(key) is some(visit)
+          and key.0 == survey_id
+          and visit.progress is :over
+          and visit.trail == trail)
+    }
+
+    prove found.size() <= db.visits.contents().size()
+    counts_rows(
+      db,
+      found.keys(),
+      (key, visit) => key.0 == survey_id and visit.progress is :over and visit.trail == trail,
+    )
+  }
+
+  count
+}
+
+// ## What the claims mean
+
+// state.stet proves that visits always fit their surveys. No server's memory holds more than this.
+pub spec fn is_countable(db: State) -> Bool {
+  rules.visits_fit(db) and db.visits.entries().size <= 1 << 48
+}
+
+// A survey has a tally once it has had a visitor, and that's of just the visits that are over.
+pub spec fn is_tally_of(tally: Tally?, db: State, survey_id: Str) -> Bool {
+  found = tally else return db.visits.entries().all(((key, _)) => key.0 != survey_id)
+  db.surveys.row(survey_id) is some(survey)
+    and found.describes(survey.questions.size, ended_visits(db, survey_id))
+}
+
+// Each of a survey's visits that's over, as a group of one.
+pub spec fn ended_visits(db: State, survey_id: Str) -> [Group] {
+  db.visits.entries()
+    .filter(((key, visit)) => key.0 == survey_id and visit.progress is :over)
+    .map(((_, visit)) => Group { trail: visit.trail, visits: 1 })
+}
+
+spec fn ended_with(db: State, survey_id: Str, trail: Trail) -> Int {
+  claim result == visits_where(ended_visits(db, survey_id), it => it == trail)
+
+  db.visits.entries().count(
+    ((key, visit)) => key.0 == survey_id and visit.progress is :over and visit.trail == trail
+  )
+}
+
+// A list that has each matching row's key once is as long as there are matching rows.
+proof fn counts_rows(db: State, keys: [VisitKey], includes: fn(VisitKey, Visit) -> Bool) {
+  require keys.all_distinct(key => key)
+  require every key: VisitKey {
+    keys.has(key) == (db.visits.row(key) is some(visit) and includes(key, visit))
+  }
+
+  claim keys.size == db.visits.entries().count(((key, visit)) => includes(key, visit))
+
+  rows = db.visits.entries().filter(((key, visit)) => includes(key, visit))
+  pigeonhole(rows, row => row.0, keys)
+  pigeonhole(keys, key => key, rows.map(row => row.0))
+}
