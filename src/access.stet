@@ -65,6 +65,18 @@ pub fn check_nobody_signed_in(user: User?) {
 
 // A ticket stops working once its visit is over.
 pub fn visit(db: State, ticket: Str) -> (VisitKey, Visit)? {
+  claim if result is some((key, found)) {
+    db.visits.row(key) == found and found.ticket == ticket and found.progress is :underway(_)
+  }
+
+  claim every key: VisitKey {
+    if db.visits.row(key) is some(other)
+        and other.ticket == ticket
+        and other.progress is :underway(_) {
+      result == some((key, other))
+    }
+  }
+
   db.visits.find(it => it.ticket, ticket)
 }
 

@@ -30,6 +30,14 @@ export query welcome(db: State, survey_id: Text) -> Welcome? by anyone {
 }
 
 export mutation begin(user: User?, edit db: State, edit tx: Tx, survey_id: Text) -> Turn by anyone {
+  spec earlier_visits = (old db).visits.count_under(survey_id)
+  claim succeeds
+    == (user is none
+      and (old db).surveys.row(survey_id)?.is_open == true
+      and not ((old db).visits.row((survey_id, earlier_visits - 200)) is some(earlier)
+        and earlier.began <= tx.now < earlier.began + 1m))
+  claim if succeeds { is_turn_of(result, db, (survey_id, earlier_visits)) }
+
   access.check_nobody_signed_in(user)
   survey = access.open_survey(db, survey_id) else fail calls.invalid("This survey isn't open.")
   size = QuestionCount.of(survey.questions.size) else panic("an open survey has enough questions")
@@ -59,6 +67,19 @@ export mutation answer(
   position: Int,
   given: Answer,
 ) -> Turn? by anyone {
+  spec held = access.visit(old db, ticket)
+  claim succeeds
+    == (held is some((key, visit))
+      and visit.is_live(tx.now)
+      and position == visit.trail.answered
+      and wording_shown(old db, key)?.format.accepts(given) == true)
+  claim if succeeds and held is some((key, visit)) {
+    visit.trail.showing() is some(question)
+      and db.answers.row((key.0, question, key.1)) == access.sealed(given)
+      and db.visits.row(key)?.trail.answered == position + 1
+      and is_turn_of(result, db, key)
+  }
+
   ((survey_id, number), visit) = access.live_visit(db, ticket, tx.now)
   survey = survey_of(db, survey_id)
   question = visit.trail.showing() else panic("a live visit has a question to show")
@@ -75,6 +96,12 @@ export mutation answer(
 
 // Says that the visitor is still there, and gives how long they now have.
 export mutation stay(edit db: State, edit tx: Tx, ticket: Text) -> time.Seconds by anyone {
+  spec held = access.visit(old db, ticket)
+  claim succeeds == (held is some((_, visit)) and visit.is_live(tx.now))
+  claim if succeeds and held is some((key, visit)) {
+    db.visits.row(key) == Visit { ..visit, progress: :underway(tx.now + result) }
+  }
+
   (key, visit) = access.live_visit(db, ticket, tx.now)
   limit = survey_of(db, key.0).details.idle_limit()
   db.visits.put(key, Visit { ..visit, progress: :underway(tx.now + limit) })
@@ -83,12 +110,22 @@ export mutation stay(edit db: State, edit tx: Tx, ticket: Text) -> time.Seconds 
 
 // Ends a visit without waiting for it to expire. It does nothing to one that's already over.
 export mutation leave(edit db: State, ticket: Text) by anyone {
+  claim succeeds and every key: VisitKey {
+    db.visits.row(key) == (old db).visits.row(key).map(visit => {
+      if visit.ticket == ticket { Visit { ..visit, progress: :over } } else { visit }
+    })
+  }
+
   (key, visit) = access.visit(db, ticket) else return
   db.visits.put(key, visit.ended())
 }
 
 // A job calls this at each visit's deadline.
 pub fn expire(edit db: State, edit _tx: Tx, key: VisitKey) {
+  claim db.visits.row(key)
+    == (old db).visits.row(key).map(visit => Visit { ..visit, progress: :over })
+  claim db.visits.differs_only_at((old db).visits, key)
+
   visit = db.visits.get(key) else panic("a row that's due is there")
   db.visits.put(key, visit.ended())
 }
@@ -105,4 +142,25 @@ fn turn_of(survey: Survey, visit: Visit) -> Turn? {
     asked: survey.questions[try visit.trail.showing()].wording,
     limit: survey.details.idle_limit(),
   }
+}
+
+// ## What the claims mean
+
+// The question that a saved visit is on, which is the one that it counts against if it ends there.
+spec fn wording_shown(db: State, key: VisitKey) -> Wording? {
+  question = try (try db.visits.row(key)).trail.showing()
+  (try db.surveys.row(key.0)).questions.get(question)?.wording
+}
+
+// A visitor is sent that question, their own ticket and their survey's time limit. Once they've
+// answered everything they're sent none, and their visit is over.
+spec fn is_turn_of(sent: Turn?, db: State, key: VisitKey) -> Bool {
+  visit = db.visits.row(key) else return false
+  turn = sent else return visit.trail.answered == visit.trail.size and visit.progress is :over
+  visit.progress is :underway(_)
+    and turn.asked == wording_shown(db, key)
+    and (turn.ticket, turn.position, turn.question_count)
+      == (visit.ticket, visit.trail.answered, visit.trail.size)
+    and db.surveys.row(key.0) is some(survey)
+    and turn.limit == 1s * survey.details.idle_seconds
 }
