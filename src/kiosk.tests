@@ -1,5 +1,5 @@
 // The gallery's page, as visitors use it.
-import test_tabs { BrowserTab, css, open_tab }
+import test_tabs { BrowserTab, css, open_tab, TabStorageArea }
 import server/scenarios { TestClient, becomes_true, wait }
 import ../share/wording { ScaleEnds, Wording }
 import ./account { signed_in }
@@ -146,6 +146,23 @@ test "however a visitor leaves, the next ones never see what they typed" {
     tab.click("Alone")
     tab.click("1")
     expect tab.value("Your answer") == "" and not tab.screen().contains("My secret")
+  })
+}
+
+fn stored_keys(tab: BrowserTab) -> List<Text> {
+  TabStorageArea.all.flat_map(area => tab.stored_keys(area))
+}
+
+test "however a visitor leaves, nothing of their visit is in storage or the address" {
+  play(() => {
+    id = opened_with_each_kind(signed_in("admin"))
+    tab = kiosk(id)
+    tab.click("Start")
+    tab.type("Your answer", "My secret")
+    wait(2s)
+    expect stored_keys(tab) == [] and tab.address() == "/gallery/{id}"
+    walk_off(tab, Exit.all[each(0..7)])
+    expect stored_keys(tab) == [] and tab.address() == "/gallery/{id}"
   })
 }
 

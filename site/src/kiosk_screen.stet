@@ -15,6 +15,9 @@ const farewell_time = 8s
 const typing_interval = 5s
 
 view KioskScreen(id: Text) at "/gallery/{id}" {
+  // The device is shared, so no handler or task here may save anything on it.
+  claim never uses Storage
+
   live welcome = await Server.gallery.welcome(id)
   live is_signed_in = await Server.account.is_signed_in()
   var scene = Scene.welcome
