@@ -1,3 +1,4 @@
+import tasks
 import test_tabs { BrowserTab, css }
 import server/scenarios { TestClient, anonymous, becomes_true, kill, start, wait }
 import ./account { signed_in }
@@ -56,6 +57,30 @@ test "an answer is counted once, even if the server crashes or its disk fails" {
     quits = results.tally.by_question.map(rate => rate.quit)
     expect (saved == [1, 0, 0] and quits == [0, 1, 0])
       or (saved == [0, 0, 0] and quits == [1, 0, 0])
+  })
+}
+
+test "a visitor who answers, stays and leaves all at once walks away from one question" {
+  play(() => {
+    admin = signed_in("admin")
+    id = opened(admin, ["A", "B", "C"])
+    turn = arrive(id)
+    simulate(only: [], () => {
+      statuses = tasks.map_index(3, caller => match caller {
+        0 => anonymous().post_call(say_yes(turn)).status()
+        1 => anonymous().post_call(Server.gallery.stay(turn.ticket)).status()
+        else => anonymous().post_call(Server.gallery.leave(turn.ticket)).status()
+      })
+
+      // Whichever of the first two comes after the leaving is too late.
+      expect statuses[0] is 200 | 404 and statuses[1] is 200 | 404 and statuses[2] == 200
+      answered = Int(statuses[0] == 200)
+      results = admin.send(Server.results.of_survey(id)) else panic("it has had a visitor")
+      expect results.underway == 0
+      expect results.tally.by_question.map(rate => rate.quit) == [1 - answered, answered, 0]
+      expect admin.send(Server.answers.summaries(id)).map(summary => summary.answer_count)
+        == [answered, 0, 0]
+    })
   })
 }
 
