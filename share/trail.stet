@@ -12,6 +12,7 @@ pub data Trail { size: QuestionCount, first: Size, answered: Size = 0 }
 pub fn Trail.following(last_first: Size?, size: QuestionCount) -> Trail {
   claim result.size == size and result.answered == 0
   claim result.first != last_first
+  claim if last_first is none { result.first == 0 }
   claim if last_first is some(last) and last < size { result.first == (last + 1) % size }
 
   Trail { size, first: if last_first is some(last) and last + 1 < size { last + 1 } else { 0 } }

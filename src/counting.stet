@@ -40,28 +40,11 @@ fn groups_of(db: State, survey_id: Str, size: QuestionCount) -> List<Group> {
 
   var groups = List<Group>()
   for first in 0..size {
-    invariant if applies {
-      every trail: Trail {
-        visits_where(groups, it => it == trail)
-          == if trail.size == size and trail.first < first {
-            ended_with(db, survey_id, trail)
-          } else {
-            0
-          }
-      }
-    }
+    invariant if applies { holds_those_before(groups, db, survey_id, size, first, 0) }
 
     for answered in 0..size + 1 {
       invariant if applies {
-        every trail: Trail {
-          visits_where(groups, it => it == trail)
-            == if trail.size == size
-                and (trail.first < first or (trail.first == first and trail.answered < answered)) {
-                  ended_with(db, survey_id, trail)
-                } else {
-                  0
-                }
-        }
+        holds_those_before(groups, db, survey_id, size, first, answered)
       }
 
       trail = Trail { size, first, answered }
@@ -102,7 +85,8 @@ fn count_ended_with(db: State, survey_id: Str, trail: Trail) -> Int {
 
 // ## What the claims mean
 
-// state.stet proves that visits always fit their surveys. No server's memory holds more than this.
+// state.stet proves that visits always fit their surveys, and no server's memory holds 2^48 of
+// them.
 pub spec fn is_countable(db: State) -> Bool {
   rules.visits_fit(db) and db.visits.entries().size <= 1 << 48
 }
@@ -115,7 +99,7 @@ pub spec fn is_tally_of(tally: Tally?, db: State, survey_id: Str) -> Bool {
 }
 
 // Each of a survey's visits that's over, as a group of one.
-pub spec fn ended_visits(db: State, survey_id: Str) -> [Group] {
+spec fn ended_visits(db: State, survey_id: Str) -> [Group] {
   db.visits.entries()
     .filter(((key, visit)) => key.0 == survey_id and visit.progress is :over)
     .map(((_, visit)) => Group { trail: visit.trail, visits: 1 })
@@ -127,6 +111,23 @@ spec fn ended_with(db: State, survey_id: Str, trail: Trail) -> Int {
   db.visits.entries().count(
     ((key, visit)) => key.0 == survey_id and visit.progress is :over and visit.trail == trail
   )
+}
+
+// The groups have all the ended visits whose trails come before this one, and no others.
+spec fn holds_those_before(
+  groups: [Group],
+  db: State,
+  survey_id: Str,
+  size: Int,
+  first: Int,
+  answered: Int,
+) -> Bool {
+  every trail: Trail {
+    is_earlier = trail.size == size
+      and (trail.first < first or (trail.first == first and trail.answered < answered))
+    visits_where(groups, it => it == trail)
+      == if is_earlier { ended_with(db, survey_id, trail) } else { 0 }
+  }
 }
 
 // A list that has each matching row's key once is as long as there are matching rows.
