@@ -35,10 +35,6 @@ pub proof fn rows_add_up(size: QuestionCount, groups: [Group], question: Size) {
   claim tally.cells[question].sum(cell => cell.reached) == tally.by_question[question].reached
   claim tally.cells[question].sum(cell => cell.quit) == tally.by_question[question].quit
 
-  prove every group in groups {
-    was_shown(group.trail, question) == reached_question(group.trail, question)
-  }
-
   sorts_into(tally.cells[question], cell => cell.reached, groups, trail => {
     position = question - trail.first + if question < trail.first { trail.size } else { 0 }
     if position <= trail.answered { position } else { -1 }
@@ -98,12 +94,6 @@ pub proof fn finishers_reach_all(size: QuestionCount, groups: [Group]) {
   spec tally = Tally.of(size, groups)
   claim every index in 0..size { tally.by_position[index].reached >= tally.finished }
   claim every index in 0..size { tally.by_question[index].reached >= tally.finished }
-
-  prove every index in 0..size {
-    every group in groups {
-      if group.trail.answered == size { reached_question(group.trail, index) }
-    }
-  }
 }
 
 // So a tally of groups is also the tally of their visits, taken one at a time.
