@@ -8,6 +8,7 @@ import ./kiosk { opened_with_each_kind }
 import ./main { play }
 import ./people { invited }
 import ./questions { drafted }
+import ./surveys
 
 // The museum's staff all work on the same surveys, so this is about roles and outsiders. It finds
 // each export by itself.
@@ -80,7 +81,9 @@ fn set_up_users(name: Str) -> Customer {
   ((clerk, _), (leaver, leaver_id)) =
     (invited("clerk-{name}", :evaluator), invited("left-{name}", :evaluator))
   admin.send(Server.people.set_disabled(leaver_id, true))
-  _ = drafted(admin, ["Was {name} here?", "Will {name} be back?"])
+  draft = drafted(admin, ["Was {name} here?", "Will {name} be back?"])
+  [first, second] = admin.send(Server.surveys.one(draft)).questions else panic("it has two")
+  admin.send(Server.questions.move(draft, second.id, some(first.id)))
   visit_saying(opened_with_each_kind(admin), [:wrote("I'm {name}"), :picked(0)])
   Customer {
     people: [copy user],
