@@ -19,8 +19,11 @@ Visits:
 2. A visit only begins while its survey is open.
 3. No visitor is ever shown an answer, whether it's someone else's or their own.
 4. A visit that has ended or expired can't be continued, and what it recorded stays as it was.
-5. An answer is only saved for the question that its visit was showing, and only once.
-6. Nobody can reword an answer, and only an evaluator can remove one.
+   Until then it has its survey's time limit from when it began, answered or stayed. Its ticket and
+   its start time never change.
+5. An answer is only saved for the question that its visit was showing, only once, and only if
+   it fits that question.
+6. Nobody can reword an answer, and only an evaluator can remove one, which has to be written.
 
 Surveys:
 
@@ -32,16 +35,17 @@ Figures:
 9. A visitor who walks away counts against the question that was showing and its position, and
    against no other.
 10. A question or a position that a visitor never reached is left out of its rate.
-11. A visit that's still going is in no rate.
+11. A visit that's still going is in no rate, and one that's over counts once.
 12. Unticking a question never lowers the figure, so no shorter version is given fewer finishers
-    than the whole survey really had.
+    than the whole survey really had. Nor is any given over 100%.
 13. With many visits, the estimate is close to what happens when the shorter version is really run.
     If that version would really do worse than a longer one, rule 12 comes first.
 
 ## Other rules that a user would notice
 - A visitor can't skip a question. An evaluator can offer "Rather not say" as a choice.
 - Each survey has its own time limit, from 30 seconds to 10 minutes without an answer or any typing.
-  It's a minute unless an evaluator changes it.
+  It's a minute unless an evaluator changes it. Someone who is partway through gets the new limit
+  when they next answer or stay.
 - A visit that a power cut or an outage ends is a walk-away. If an answer is saved but its reply
   never arrives, the visit counts against the question that the server moved it on to.
 - A visitor who presses "I'd like to stop" or "Start again" has walked away at once. One who reloads
@@ -54,7 +58,7 @@ Figures:
 - Closing a survey lets those who are partway through finish. It can be opened again, and it goes
   back to being a draft if nobody has visited.
 - An open survey's questions are locked. Its title, welcome and time limit can always be changed.
-- Only a written answer can be removed, and that changes no rate.
+- Removing a written answer changes no rate.
 - The verdict and the estimate wait for 30 visits. A cause needs five walk-aways, a rate 1.3 times
   the usual one, and more of a difference than luck explains. "The first screen" is also named if
   every question loses over two thirds of those who get it first.

@@ -26,27 +26,48 @@ So with 30 visits, "About 70%" means somewhere from 50% to 90%, and one time in 
 Unticking a question never lowers the figure. Where luck would make it drop, it is held up, so with few visits it tends to be a few points too high, and several versions may show the same figure. More visits cure that. They don't help if a question only puts people off at certain positions, or after a certain other question, since the estimate takes a question to be equally off-putting wherever it comes.
 
 ## What's proved
-These hold for every mutation and job, and are checked again before each change is saved:
-- Only an evaluator or an admin changes a survey. Once it has had a visitor, its questions don't change and it isn't deleted.
-- A visit begins only in an open survey, one question on from where the last one began.
-- A visit that's over or past its deadline can't move on or get more time. Setting that deadline is only tested.
-- An answer is only saved under the question that its visit was showing. It's never reworded, and only an evaluator or an admin removes it.
+The proofs take Stet's store at its word, and say nothing of a call that panics.
 
-These are proved too:
-- A walk-away counts against the question and the position that were showing, and no other. What a visitor never reached is left out of its counts, and a length's count is of those who answered at least that many. Fetching the visits from the store, and turning counts into percentages, are only tested.
-- Unticking a question never lowers the estimate for a shorter version, and no estimate is below the share who really finished the whole survey. When there's an estimate at all, how close it is, and how the page rounds and shows it, are only tested.
-- Only one function can read a saved answer, and it takes a signed-in user. That no visitor's call gives one away is tested too, by comparing two runs that differ only in an answer.
+**Saved data.** These hold for every mutation and job, and are checked again before each change is saved:
+- Only an evaluator or an admin changes a survey. Once it has had a visitor, its questions don't change and it isn't deleted.
+- A visit begins only in an open survey, one question on from where the last one began. Its start time is when it really began, and that and its ticket never change.
+- A visit's deadline is always its survey's time limit from when it began, answered or stayed. One that's over or past its deadline can't move on or get more time.
+- An answer is only saved under the question that its visit was showing, and it fits that question. Splitting an evaluator's text into choices is only tested.
+- An answer is never reworded. Only a written one is removed, and only by an evaluator or an admin.
+
+**A visitor's calls.**
+- Beginning is refused only if the survey isn't open, someone is signed in on the device, or 200 visits have begun in the last minute. A live visit can always stay, leave, or give an answer that fits the question showing.
+- The answer that's saved is the one that was given. The question that a visitor is sent is the one that they'd count against, and the time limit is their survey's. Leaving ends their own visit, and no other.
+- No reply or refusal from the five calls in src/gallery.stet depends on a saved answer. That leaves out how long a reply takes. Only one function can give out a saved answer, and it takes a signed-in user.
+- No handler of the gallery's screen writes to the browser's storage.
+
+**The figures,** as the server sends them to the results and to the list of surveys:
+- Each visit that's saved as over counts once, in its own survey. One that's still going is in no rate, and is counted under "Answering now". That a visit is saved as over when its deadline passes is only tested.
+- A walk-away counts against the question, the position and the cell of the grid that were showing, and no other. What a visitor never reached is left out of its counts, and a length's count is of those who answered at least that many.
+- The grid's rows and columns add up to the two charts. A rate is those who quit over those who reached it, from 0% to 100%, and there's none if nobody reached it.
+
+**The verdict and the estimate.**
+- There's a verdict from the 30th visit on, and none before. It only blames a question or the length if the rate that it quotes has five walk-aways and is 1.3 times the usual one. For a question, that's its own rate. Working out the other rates that it quotes is only tested.
+- There's an estimate exactly when there have been 30 visits, someone got to the version's last position, and someone was shown each of its questions. So after 30 visits, every version has one if anyone has finished.
+- An estimate is never over 100%, or below the share who really finished the whole survey. Unticking a question never lowers it, or takes it away while any are ticked.
+
+## What's checked as it runs
+- Before each change is saved: that only an evaluator or an admin sets someone else's name, and that a new visit fits its survey. It's proved that all saved visits then do, which the figures' proofs rest on.
+- When a new release first starts: that every saved visit fits its survey, and every saved answer has a visit and fits its question. If not, it doesn't start, and its log names the row.
 
 ## What's only tested
-- Everything on the page, including that it never shows one visitor's typing to the next.
-- The verdict, and how close the estimate is for a chosen set of questions. They're statistics, tested on simulated crowds whose reasons are known. When those crowds leave at random, about 3 verdicts in 100 still name a cause. It's likelier for someone who keeps looking as visits come in.
-- The grid of questions by positions, the answers' totals and the spreadsheet.
-- Who may read what, signing in, and lost replies, crashes and people acting at once.
+- The rest of the page, including how it rounds and shows each figure, and that it never shows one visitor's typing to the next or keeps it on the device.
+- Whether the verdict names the real cause, and how close the estimate is for a chosen set of questions. They're statistics, tested on simulated crowds whose reasons are known. When those crowds leave at random, about 3 verdicts in 100 still name a cause. It's likelier for someone who keeps looking as visits come in.
+- The answers' totals, the list of written answers and the spreadsheet.
+- That an evaluator's valid changes to a survey are accepted, and saved as they were made.
+- Who may read what, and signing in. That no other call gives a visitor an answer is tested by comparing two runs that differ only in one.
+- Expiry, lost replies, crashes and people acting at once. src/counting.tests compares the whole server with a plain list of visits.
 
 ## Finding your way
-- src/state.stet has the saved data, src/rules.stet its rules, and src/access.stet who may see what. src/gallery.stet is all of a survey that a visitor can call.
+- src/state.stet has the saved data, src/rules.stet its rules, and src/access.stet who may see what. src/gallery.stet is all of a survey that a visitor can call, and src/privacy.stet proves that it gives no answer away. src/counting.stet fetches the tally.
 - share/ has the plain logic: `trail` rotates, `tally` counts, `diagnosis` gives the verdict and `forecast` the estimate.
 - site/src/ has a file for each screen.
+- proofs/found/ is written by `stet prove`, and saves it some long searches.
 
 The page uses Stet's look, data tables, sortable list, tabs, dialogs and toasts. Stet has no part for charts, so the bars are plain HTML. Menus and tooltips were left out because every action fits as a button, and every figure is printed beside its bar.
 
