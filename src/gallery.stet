@@ -100,6 +100,8 @@ export mutation stay(edit db: State, edit tx: Tx, ticket: Text) -> time.Seconds 
   claim succeeds == (held is some((_, visit)) and visit.is_live(tx.now))
   claim if succeeds and held is some((key, visit)) {
     db.visits.row(key) == Visit { ..visit, progress: :underway(tx.now + result) }
+      and db.surveys.row(key.0) is some(survey)
+      and result == 1s * survey.details.idle_seconds
   }
 
   (key, visit) = access.live_visit(db, ticket, tx.now)
