@@ -262,6 +262,20 @@ test "from the 30th visit, a question that loses everyone decides the estimate" 
   })
 }
 
+test "without the two questions that lose everyone, all would finish" with test_tabs {
+  play(() => {
+    admin = signed_in("admin")
+    id = opened(admin, ["Age?", "Budget?", "Comfy?", "Debts?"])
+
+    // Nobody leaves at Age or Comfy, and whoever gets to a second question finds Budget or Debts.
+    for number in 0..40 { _ = visit_for(id, [1, 0][number % 2]) }
+    tab = admin.open_tab("/surveys/{id}/shorter")
+    expect not tab.is_checked("Budget?") and not tab.is_checked("Debts?")
+    expect tab.texts(css(".estimate b")) == ["About 100%"]
+    expect figure_for(tab, ["Age?", "Budget?"]) == 0
+  })
+}
+
 test "if everyone finishes twelve questions, they'd finish any fewer" with test_tabs {
   set_time_limit(2m)
   play(() => {
