@@ -1,6 +1,6 @@
 import random
 import ./made_up_crowd { made_up_tally }
-import ./trail { QuestionCount }
+import ./trail { QuestionCount, Trail }
 
 fn risk(question: Size, position: Size) -> F64 {
   min(1.0, [0.0, 0.3, 0.02, 0.1, 0.0][question] + 0.04 * F64(position))
@@ -103,6 +103,45 @@ fn true_share(kept: [Size], chance: fn(Size, Size) -> F64) -> F64 {
   }
 
   total / F64(kept.size)
+}
+
+// A crowd so large that luck plays no part in it.
+fn endless_crowd(size: QuestionCount, chance: fn(Size, Size) -> F64) -> Tally {
+  var groups = List<Group>()
+  for first in 0..size {
+    var still_there = 1.0e9
+    for answered in 0..=size {
+      trail = Trail { size, first, answered }
+      ending = still_there * (trail.showing().map(question => chance(question, answered)) else 1.0)
+      groups.push(Group { trail, visits: ending.round().to_int_clamped(0, 1_000_000_000) })
+      still_there -= ending
+    }
+  }
+
+  Tally.of(size, groups)
+}
+
+// Each question loses nobody, most people or everyone, in every arrangement. If those that lose
+// everyone hide a position, nothing shows how much more tiring it is than the one before.
+test "with luck ruled out, every version is estimated closely, however bad the questions" {
+  set_time_limit(2m)
+  (size, tiring) = (each(3, 4, 5), each(0.0, 0.03))
+  for arrangement in 0..3.pow(size) {
+    staying = List.filled_by(size, question => [1.0, 0.2, 0.0][arrangement / 3.pow(question) % 3])
+    tally =
+      endless_crowd(size, (question, position) => tired_risk(staying[question], tiring, position))
+    for keep in 1..(1 << size) - 1 {
+      kept = List.filled_by(size, question => Size(question)).filter(it => (keep >> it) % 2 == 1)
+      estimate = finishing_share(tally, kept) else continue
+      truth =
+        true_share(kept, (question, position) => tired_risk(staying[question], tiring, position))
+      expect truth - 0.005 <= estimate <= truth + 0.005 + tiring
+    }
+  }
+}
+
+fn tired_risk(staying: F64, tiring: F64, position: Size) -> F64 {
+  1.0 - staying * (1.0 - tiring * F64(position))
 }
 
 type Crowd = put_off | put_off_and_tiring | only_looking | leaving_at_random
