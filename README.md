@@ -23,7 +23,7 @@ The chart under **Shorter version** is counted, but the figure for a chosen set 
 
 So with 30 visits, "About 70%" means somewhere from 50% to 90%, and one time in ten not even that. Don't choose between two versions by a few points.
 
-Unticking a question never lowers the figure. Where luck would make it drop, it is held up, so with few visits it tends to be a few points too high, and several versions may show the same figure. More visits cure that. They don't help if a question only puts people off at certain positions, or after a certain other question, since the estimate takes a question to be equally off-putting wherever it comes.
+Unticking a question never lowers the figure. Where luck would make it drop, it is held up, so with few visits it tends to be a few points too high, and several versions may show the same figure. More visits cure that. They don't help if a question only puts people off at certain positions, or after a certain other question, since the estimate takes a question to be equally off-putting wherever it comes. And if a position was only ever reached at questions that nobody answers, it's taken to be no more tiring than the one before.
 
 ## What's proved
 The proofs take Stet's store at its word, and say nothing of a call that panics.

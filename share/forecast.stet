@@ -126,7 +126,19 @@ fn fitted_factors(tally: Tally) -> (List<F64>, List<F64>) {
     by_position = columns.map(column => factor(column, by_question))
   }
 
+  for position in 1..tally.size() {
+    if is_hidden(tally, position) { by_position[position] = by_position[position - 1] }
+  }
+
   (by_question, by_position)
+}
+
+// Whether all who got this far were shown a question that nobody answers anywhere. Their leaving
+// then says nothing about the position, so it's taken to be like the one before.
+fn is_hidden(tally: Tally, position: Size) -> Bool {
+  tally.by_position[position].reached > 0 and tally.cells.all(row => {
+    row[position].reached == 0 or row.all(cell => cell.quit == cell.reached)
+  })
 }
 
 // How many answered in these cells, as a multiple of what the other factors alone would predict.
