@@ -1,4 +1,5 @@
 // The gallery's page, as visitors use it.
+import test_server { every_time }
 import test_tabs { BrowserTab, css, open_tab, TabStorageArea }
 import server/scenarios { TestClient, becomes_true, wait }
 import ../share/wording { ScaleEnds, Wording }
@@ -88,6 +89,20 @@ test "a visit that's left alone gets a warning, and then clears itself" {
     expect heading(tab) == "That survey timed out"
     wait(8s)
     expect heading(tab) == "Ice Age"
+  })
+}
+
+test "a visitor whose first question was slow to come is still warned in time" {
+  play(() => {
+    tab = kiosk(opened_with_each_kind(signed_in("admin")))
+    tab.set_network(:lost_reply(every_time), only: "/_calls/")
+    tab.click("Start")
+    wait(20s)
+    tab.set_network(:ok)
+    expect becomes_true(1m, () => tab.is_visible("Still there?"))
+    tab.click("Yes, keep going")
+    wait(1s)
+    expect heading(tab) == "Why?"
   })
 }
 
