@@ -1,13 +1,15 @@
 // The gallery's page, as visitors use it.
 import test_server { every_time }
 import test_tabs { BrowserTab, css, open_tab, TabStorageArea }
-import server/scenarios { TestClient, becomes_true, wait }
+import server/scenarios { TestClient, anonymous, becomes_true, wait }
 import ../share/wording { ScaleEnds, Wording }
 import ./account { signed_in }
+import ./gallery { opened }
 import ./main { play }
 import ./questions { drafted }
 import ./surveys { open_now }
 import ./answers
+import ./results
 
 with scenarios, test_tabs
 
@@ -103,6 +105,42 @@ test "a visitor whose first question was slow to come is still warned in time" {
     tab.click("Yes, keep going")
     wait(1s)
     expect heading(tab) == "Why?"
+  })
+}
+
+fn is_asking(tab: BrowserTab) -> Bool { tab.count(css(".asking")) > 0 }
+
+test "whichever call is slow, the page doesn't go on with a visit that has expired" {
+  set_time_limit(2m)
+  play(() => {
+    admin = signed_in("admin")
+    id = opened(admin, ["A", "B"])
+    tab = kiosk(id)
+    press = each("Start", "Yes", "Yes, keep going")
+    if press != "Start" { tab.click("Start") }
+    if press == "Yes, keep going" { wait(46s) }
+    tab.set_network(each(:lost_reply(every_time), :lost_request(every_time)), only: "/_calls/")
+    tab.click(press)
+    wait(each(1s, 5s))
+    tab.set_network(:ok)
+    expect becomes_true(10s, () => is_asking(tab) and not tab.is_visible("Still there?"))
+
+    while admin.send(Server.results.of_survey(id))?.underway == 1 { wait(1s) }
+    wait(500ms)
+    expect heading(tab) == "That survey timed out"
+  })
+}
+
+test "a visitor who asks to stay in a visit that the server has ended is told so" {
+  play(() => {
+    tab = kiosk(opened_with_each_kind(signed_in("admin")))
+    tab.click("Start")
+    ticket = tab.received_text().cut_text(`"ticket":"`).1?.cut('"').0 else panic("it was sent one")
+    anonymous().send(Server.gallery.leave(ticket))
+    by_typing = each(true, false)
+    wait(if by_typing { 6s } else { 46s })
+    if by_typing { tab.type("Your answer", "Tusks") } else { tab.click("Yes, keep going") }
+    expect heading(tab) == "That survey timed out"
   })
 }
 
