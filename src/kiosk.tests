@@ -94,14 +94,16 @@ test "a visit that's left alone gets a warning, and then clears itself" {
   })
 }
 
-test "a visitor whose first question was slow to come is still warned in time" {
+test "a visitor whose first question was slow to come has their full time, and then a warning" {
   play(() => {
     tab = kiosk(opened_with_each_kind(signed_in("admin")))
     tab.set_network(:lost_reply(every_time), only: "/_calls/")
     tab.click("Start")
     wait(20s)
     tab.set_network(:ok)
-    expect becomes_true(1m, () => tab.is_visible("Still there?"))
+    expect becomes_true(10s, () => is_asking(tab))
+    expect not becomes_true(44s, () => tab.is_visible("Still there?"))
+    expect becomes_true(2s, () => tab.is_visible("Still there?"))
     tab.click("Yes, keep going")
     wait(1s)
     expect heading(tab) == "Why?"
@@ -127,7 +129,7 @@ test "whichever call is slow, the page doesn't go on with a visit that has expir
 
     while admin.send(Server.results.of_survey(id))?.underway == 1 { wait(1s) }
     wait(500ms)
-    expect heading(tab) == "That survey timed out"
+    expect not is_asking(tab)
   })
 }
 

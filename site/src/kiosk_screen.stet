@@ -10,9 +10,12 @@ type Scene = welcome | asking(Turn) | thanks | timed_out
 
 const warning_seconds = 15
 const farewell_time = 8s
+const slow_reply = 2s
 
 // Typing tells the server that the visitor is still there, but no more often than this.
 const typing_interval = 5s
+
+fn seconds_until(deadline: Moment) -> Int { (deadline - Clock.now()).ms().ceil_div(1_000) }
 
 view KioskScreen(id: Text) at "/gallery/{id}" {
   // The device is shared, so no handler or task here may save anything on it.
@@ -31,7 +34,7 @@ view KioskScreen(id: Text) at "/gallery/{id}" {
     run while @scene is :asking(_)
 
     while Clock.now() < @deadline {
-      @seconds_left = (@deadline - Clock.now()).ms().ceil_div(1_000)
+      @seconds_left = seconds_until(@deadline)
       await sleep(250ms)
     }
 
@@ -45,20 +48,30 @@ view KioskScreen(id: Text) at "/gallery/{id}" {
     @scene = :welcome
   }
 
-  fn allow(limit: Duration) {
-    @deadline = Clock.now() + limit
-    @seconds_left = limit.ms() / 1_000
+  // The server's countdown may have begun as soon as the call was made, however late its reply is.
+  fn allow(limit: Duration, called_at: Moment) {
+    @deadline = called_at + limit
+    @seconds_left = seconds_until(@deadline)
   }
 
-  fn ask(turn: Turn) {
-    allow(turn.limit)
+  fn ask(turn: Turn, called_at: Moment) {
+    allow(turn.limit, called_at)
     @scene = :asking(turn)
+
+    // Waiting for a question shouldn't use up the time to answer it.
+    if Clock.now() - called_at > slow_reply { stay(turn) }
+  }
+
+  fn begin() {
+    called_at = Clock.now()
+    ask(await Server.gallery.begin(id), called_at)
   }
 
   // A slow reply may come once its visitor has gone, and mustn't show their visit to the next.
   fn is_current(turn: Turn) -> Bool { @scene is :asking(shown) and shown.ticket == turn.ticket }
 
   fn answer(turn: Turn, given: Answer) {
+    called_at = Clock.now()
     next = await Server.gallery.answer(turn.ticket, turn.position, given) catch error {
       if error.kind is not :not_found { fail error }
       if is_current(turn) { @scene = :timed_out }
@@ -66,15 +79,20 @@ view KioskScreen(id: Text) at "/gallery/{id}" {
     }
 
     if not is_current(turn) { return }
-    if next is some(next_turn) { ask(next_turn) } else { @scene = :thanks }
+    if next is some(next_turn) { ask(next_turn, called_at) } else { @scene = :thanks }
   }
 
   action stay(turn: Turn) {
     skip if running
 
-    // If this fails, the countdown goes on and ends the visit.
-    limit = await Server.gallery.stay(turn.ticket) catch _ { return }
-    if is_current(turn) { allow(limit) }
+    called_at = Clock.now()
+    limit = await Server.gallery.stay(turn.ticket) catch error {
+      // After any other failure, the countdown goes on.
+      if error.kind is :not_found and is_current(turn) { @scene = :timed_out }
+      return
+    }
+
+    if is_current(turn) { allow(limit, called_at) }
   }
 
   // The screen clears at once. If the server isn't told, the visit expires there by itself.
@@ -127,7 +145,7 @@ view KioskScreen(id: Text) at "/gallery/{id}" {
           <WelcomePlacard
             details={open.details}
             question_count={open.question_count}
-            on.start={ask(await Server.gallery.begin(id))}
+            on.start={await begin()}
           />
         }
       }
