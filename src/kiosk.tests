@@ -261,6 +261,23 @@ test "a second tap on a slow network is ignored, and a tap that failed can be tr
   })
 }
 
+test "a visitor who taps another choice after a lost reply isn't stuck on that question" {
+  play(() => {
+    admin = signed_in("admin")
+    id = opened(admin, ["A", "B"])
+    tab = kiosk(id)
+    tab.click("Start")
+    tab.set_network(:lost_reply(every_time))
+    tab.click("Yes")
+    expect becomes_true(44s, () => tab.screen().contains("may or may not have been saved"))
+    tab.set_network(:ok)
+    tab.click("No")
+    expect becomes_true(1s, () => heading(tab) == "B")
+    expect admin.send(Server.answers.summaries(id)).map(summary => summary.picks)
+      == [[1, 0], [0, 0]]
+  })
+}
+
 test "the page follows the survey as it's closed and opened" {
   play(() => {
     admin = signed_in("admin")
