@@ -278,6 +278,37 @@ test "a visitor who taps another choice after a lost reply isn't stuck on that q
   })
 }
 
+test "after any outage that their visit outlasts, a visitor can finish, or is timed out on time" {
+  set_time_limit(2m)
+  play(() => {
+    admin = signed_in("admin")
+    id = opened(admin, ["A", "B", "C"])
+    tab = kiosk(id)
+    press = each("Start", "Yes")
+    if press != "Start" { tab.click("Start") }
+    tab.set_network(
+      each(:lost_reply(every_time), :lost_request(every_time)),
+      only: each("", "/_calls/"),
+    )
+    tab.click(press)
+    wait(each(5s, 44s))
+    tab.set_network(:ok)
+    wait(8s)
+    if tab.is_visible("Still there?") { tab.click("Yes, keep going") }
+    tab.click(if is_asking(tab) { each("Yes", "No") } else { "Start" })
+
+    goes_on = each(true, false)
+    while admin.send(Server.results.of_survey(id))?.underway == 1 {
+      wait(1s)
+      if goes_on { tab.click("No") }
+    }
+
+    wait(500ms)
+    expect not is_asking(tab)
+    expect admin.send(Server.results.of_survey(id))?.tally.finished == Int(goes_on)
+  })
+}
+
 test "the page follows the survey as it's closed and opened" {
   play(() => {
     admin = signed_in("admin")
