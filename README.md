@@ -72,7 +72,7 @@ The proofs take Stet's store at its word, and say nothing of a call that panics.
 The page uses Stet's look, data tables, sortable list, tabs, dialogs and toasts. Stet has no part for charts, so the bars are plain HTML. Menus and tooltips were left out because every action fits as a button, and every figure is printed beside its bar.
 
 ## Putting it online
-Stet's pages are experimental, and `stet doc KNOWN.pages` lists their known bugs.
+Stet's pages are experimental, and `stet doc KNOWN.pages` lists their known bugs. A gallery tablet keeps the old page until it's reloaded, so reload each one after a new release.
 
 For a hosting service, run `stet release --verify --target x86_64-linux-gnu` and then `stet deploy docker`, which adds a Dockerfile and out/backup. Ship everything in out/, and give it these settings. `stet doc DEPLOY BACKUPS` has the rest.
 - HOST=0.0.0.0 serves other machines, and PORT is 8080 by default. HOSTS lists the names that people call it by, separated by commas, such as notes.example.com or a router's nas.lan or nas.fritz.box. The server refuses any other, apart from an address or a local name such as localhost.

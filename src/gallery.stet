@@ -94,20 +94,20 @@ export mutation answer(
   turn_of(survey, advanced)
 }
 
-// Says that the visitor is still there, and gives how long they now have.
-export mutation stay(edit db: State, edit tx: Tx, ticket: Text) -> time.Seconds by anyone {
+// Says that the visitor is still there. It gives the question that they're on, so that a page that
+// has missed a reply can catch up.
+export mutation stay(edit db: State, edit tx: Tx, ticket: Text) -> Turn by anyone {
   spec held = access.visit(old db, ticket)
   claim succeeds == (held is some((_, visit)) and visit.is_live(tx.now))
   claim if succeeds and held is some((key, visit)) {
-    db.visits.row(key) == Visit { ..visit, progress: :underway(tx.now + result) }
-      and db.surveys.row(key.0) is some(survey)
-      and result == 1s * survey.details.idle_seconds
+    db.visits.row(key) == Visit { ..visit, progress: :underway(tx.now + result.limit) }
+      and is_turn_of(result, db, key)
   }
 
   (key, visit) = access.live_visit(db, ticket, tx.now)
-  limit = survey_of(db, key.0).details.idle_limit()
-  db.visits.put(key, Visit { ..visit, progress: :underway(tx.now + limit) })
-  limit
+  survey = survey_of(db, key.0)
+  db.visits.put(key, Visit { ..visit, progress: :underway(tx.now + survey.details.idle_limit()) })
+  turn_of(survey, visit) else panic("a live visit has a question to show")
 }
 
 // Ends a visit without waiting for it to expire. It does nothing to one that's already over.

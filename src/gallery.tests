@@ -87,7 +87,7 @@ test "answering or staying gives the visitor their full time again" {
     wait(58s)
     second = anonymous().send(say_yes(first)) else panic("there are two")
     wait(58s)
-    expect anonymous().send(Server.gallery.stay(second.ticket)) == 60s
+    expect anonymous().send(Server.gallery.stay(second.ticket)) == Turn { ..second, limit: 60s }
     wait(58s)
     expect anonymous().send(say_yes(second)) is none
   })

@@ -2,7 +2,6 @@
 // code, and main.stet imports it so that it's proved.
 import calls { CallError }
 import error
-import time
 import server/backend { Tx, User }
 import server/store
 import ../share/wording { Answer }
@@ -21,7 +20,6 @@ type Call =
 type Reply =
   | welcome(Welcome?)
   | turn(Turn?)
-  | limit(time.Seconds)
   | done
   | refused(CallError)
   | failed(error.Error)
@@ -32,7 +30,7 @@ fn reply_to(edit db: State, edit tx: Tx, call: Call) -> Reply {
     :begin(user, survey_id) => :turn(gallery.begin(user, edit db, edit tx, survey_id))
     :answer(ticket, position, given) =>
       :turn(gallery.answer(edit db, edit tx, ticket, position, given))
-    :stay(ticket) => :limit(gallery.stay(edit db, edit tx, ticket))
+    :stay(ticket) => :turn(gallery.stay(edit db, edit tx, ticket))
     :leave(ticket) => {
       gallery.leave(edit db, ticket)
       :done

@@ -27,6 +27,9 @@ view KioskScreen(id: Text) at "/gallery/{id}" {
   var deadline = Clock.now()
   var seconds_left = 0
 
+  // Whether a call may have been saved unheard. Pressing again then gets that call's old reply.
+  var is_in_doubt = false
+
   task live { await Server.follow_changes() }
 
   // This goes by the clock, so that a device that has been asleep clears itself as it wakes.
@@ -49,22 +52,28 @@ view KioskScreen(id: Text) at "/gallery/{id}" {
   }
 
   // The server's countdown may have begun as soon as the call was made, however late its reply is.
-  fn allow(limit: Duration, called_at: Moment) {
-    @deadline = called_at + limit
+  fn show(turn: Turn, called_at: Moment) {
+    @deadline = called_at + turn.limit
     @seconds_left = seconds_until(@deadline)
+    @scene = :asking(turn)
   }
 
   fn ask(turn: Turn, called_at: Moment) {
-    allow(turn.limit, called_at)
-    @scene = :asking(turn)
+    show(turn, called_at)
 
     // Waiting for a question shouldn't use up the time to answer it.
-    if Clock.now() - called_at > slow_reply { stay(turn) }
+    if @is_in_doubt or Clock.now() - called_at > slow_reply { stay(turn) }
+    @is_in_doubt = false
   }
 
   fn begin() {
     called_at = Clock.now()
-    ask(await Server.gallery.begin(id), called_at)
+    turn = await Server.gallery.begin(id) catch error {
+      if error.kind is :uncertain { @is_in_doubt = true }
+      fail error
+    }
+
+    ask(turn, called_at)
   }
 
   // A slow reply may come once its visitor has gone, and mustn't show their visit to the next.
@@ -73,6 +82,10 @@ view KioskScreen(id: Text) at "/gallery/{id}" {
   fn answer(turn: Turn, given: Answer) {
     called_at = Clock.now()
     next = await Server.gallery.answer(turn.ticket, turn.position, given) catch error {
+      if error.kind is :uncertain { @is_in_doubt = true }
+
+      // The visit may have moved on, by an answer whose reply was lost.
+      if error.kind is :invalid { stay(turn) }
       if error.kind is not :not_found { fail error }
       if is_current(turn) { @scene = :timed_out }
       return
@@ -86,13 +99,13 @@ view KioskScreen(id: Text) at "/gallery/{id}" {
     skip if running
 
     called_at = Clock.now()
-    limit = await Server.gallery.stay(turn.ticket) catch error {
+    latest = await Server.gallery.stay(turn.ticket) catch error {
       // After any other failure, the countdown goes on.
       if error.kind is :not_found and is_current(turn) { @scene = :timed_out }
       return
     }
 
-    if is_current(turn) { allow(limit, called_at) }
+    if is_current(turn) { show(latest, called_at) }
   }
 
   // The screen clears at once. If the server isn't told, the visit expires there by itself.
