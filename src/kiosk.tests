@@ -309,6 +309,21 @@ test "after any outage that their visit outlasts, a visitor can finish, or is ti
   })
 }
 
+test "the next visitor isn't asked to check the last one's answer" {
+  play(() => {
+    tab = kiosk(opened_with_each_kind(signed_in("admin")))
+    tab.click("Start")
+    tab.type("Your answer", "Tusks")
+    tab.set_network(:lost_reply(every_time))
+    tab.click("Next")
+    expect becomes_true(44s, () => tab.screen().contains("Please check"))
+    tab.set_network(:ok)
+    wait(1h)
+    tab.click("Start")
+    expect heading(tab) == "Who with?" and not tab.screen().contains("Please check")
+  })
+}
+
 test "the page follows the survey as it's closed and opened" {
   play(() => {
     admin = signed_in("admin")
