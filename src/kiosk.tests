@@ -324,6 +324,48 @@ test "the next visitor isn't asked to check the last one's answer" {
   })
 }
 
+test "whatever went wrong for one visitor, the later ones get the same screens as the first" {
+  set_time_limit(2m)
+  play(() => {
+    tab = kiosk(opened(signed_in("admin"), ["A", "A"]))
+    welcome = tab.screen()
+    tab.click("Start")
+    question = tab.screen()
+    press = each("Start", "Yes", "New here? Start again")
+    if press == "Start" { tab.click("New here? Start again") }
+    match each(0..4) {
+      0 => tab.set_network(:offline)
+      1 => tab.set_network(:lost_reply(every_time))
+      2 => tab.set_network(:lost_reply(every_time), only: "/_calls/")
+      else => tab.set_network(:lost_request(every_time))
+    }
+
+    tab.click(press)
+    wait(each(1s, 44s, 5m))
+    tab.set_network(:ok)
+    if each(false, true) { tab.reload() }
+
+    // The next visitor may come to an idle tablet, or take it over at once.
+    if each(true, false) {
+      wait(3m)
+      expect tab.screen() == welcome
+    } else {
+      wait(15s)
+      if tab.is_visible("Still there?") { tab.click("I've only just arrived") }
+      if is_asking(tab) { tab.click("New here? Start again") }
+      if tab.is_visible("Next visitor") { tab.click("Next visitor") }
+    }
+
+    tab.click("Start")
+    if not is_asking(tab) {
+      tab.click("Next visitor")
+      tab.click("Start")
+    }
+
+    expect tab.screen() == question
+  })
+}
+
 test "the page follows the survey as it's closed and opened" {
   play(() => {
     admin = signed_in("admin")
