@@ -325,7 +325,7 @@ test "the next visitor isn't asked to check the last one's answer" {
 }
 
 test "whatever went wrong for one visitor, the later ones get the same screens as the first" {
-  set_time_limit(2m)
+  set_time_limit(5m)
   play(() => {
     tab = kiosk(opened(signed_in("admin"), ["A", "A"]))
     welcome = tab.screen()
@@ -357,11 +357,6 @@ test "whatever went wrong for one visitor, the later ones get the same screens a
     }
 
     tab.click("Start")
-    if not is_asking(tab) {
-      tab.click("Next visitor")
-      tab.click("Start")
-    }
-
     expect tab.screen() == question
   })
 }

@@ -1,5 +1,6 @@
 // The open page in the gallery. A visit's ticket is only ever in this view's vars, and never in the
 // address or in storage, so a page that's loaded afresh can't return to someone's visit.
+import notices
 import widgets/dialog
 import ../../share/wording { Answer }
 import ../../src/account
@@ -16,6 +17,15 @@ const slow_reply = 2s
 const typing_interval = 5s
 
 fn seconds_until(deadline: Moment) -> Int { (deadline - Clock.now()).ms().ceil_div(1_000) }
+
+// What became of a press only concerns whoever made it. Trouble that's still going on stays up.
+fn dismiss_past_notices() {
+  for notice in notices.all {
+    if notice.kind is not :waiting | :out_of_date and not notice.is_page_out_of_date {
+      notice.choose(:dismiss)
+    }
+  }
+}
 
 view KioskScreen(id: Text) at "/gallery/{id}" {
   // The device is shared, so no handler or task here may save anything on it.
@@ -51,6 +61,21 @@ view KioskScreen(id: Text) at "/gallery/{id}" {
     @scene = :welcome
   }
 
+  task clear_notices_with_the_screen {
+    restart on @scene
+
+    dismiss_past_notices()
+  }
+
+  // One may come after its visitor has gone, or for someone who couldn't begin.
+  task clear_notices_between_visits {
+    run while @scene is not :asking(_)
+    restart on notices.all
+
+    await sleep(farewell_time)
+    dismiss_past_notices()
+  }
+
   // The server's countdown may have begun as soon as the call was made, however late its reply is.
   fn show(turn: Turn, called_at: Moment) {
     @deadline = called_at + turn.limit
@@ -68,9 +93,17 @@ view KioskScreen(id: Text) at "/gallery/{id}" {
 
   fn begin() {
     called_at = Clock.now()
-    turn = await Server.gallery.begin(id) catch error {
+    var turn = await Server.gallery.begin(id) catch error {
       if error.kind is :uncertain { @is_in_doubt = true }
       fail error
+    }
+
+    // An old reply may be to someone else's press, whose visit has expired since.
+    if @is_in_doubt {
+      turn = await Server.gallery.stay(turn.ticket) catch error {
+        if error.kind is not :not_found { fail error }
+        await Server.gallery.begin(id)
+      }
     }
 
     ask(turn, called_at)
