@@ -173,7 +173,37 @@ test "the verdict names each of two bad questions" with test_tabs {
 
     // Everyone leaves at the first of B and D that they come to.
     for number in 0..60 { _ = visit_for(id, [1, 0, 1, 0, 2][number % 5]) }
-    expect admin.open_tab("/surveys/{id}").texts(css(".verdict h2")) == ["It's questions B and D"]
+    tab = admin.open_tab("/surveys/{id}")
+    expect tab.texts(css(".verdict h2")) == ["It's questions B and D"]
+    expect tab.texts(css(".verdict li")).sorted() == [
+      "Question B, “B”, loses 100% of those who reach it. The others lose 0%.",
+      "Question D, “D”, loses 100% of those who reach it. The others lose 0%.",
+    ]
+  })
+}
+
+test "the verdict doesn't say that every question loses people when it's first" with test_tabs {
+  play(() => {
+    admin = signed_in("admin")
+    id = opened(admin, ["A", "B", "C"])
+
+    // Only those who begin at B leave.
+    for number in 0..60 { _ = visit_for(id, [3, 0, 3][number % 3]) }
+    expect admin.open_tab("/surveys/{id}").texts(css(".verdict li")).last()
+      == "33% leave at their first question, without answering anything."
+  })
+}
+
+test "the verdict doesn't say that positions are alike when the early ones lose most"
+    with test_tabs {
+  play(() => {
+    admin = signed_in("admin")
+    id = opened(admin, ["A", "B", "C", "D", "E"])
+    for number in 0..60 { _ = visit_for(id, [0, 0, 1, 5][number % 4]) }
+    tab = admin.open_tab("/surveys/{id}")
+    expect tab.texts(css(".position-rates b")) == ["50%", "50%", "0%", "0%", "0%"]
+    expect tab.texts(css(".verdict p")).last()
+      == "No one question stands out from the rest, and quitting doesn't clearly rise with the length. More visits may yet show a cause."
   })
 }
 
