@@ -43,6 +43,16 @@ pub fn diagnose(tally: Tally) -> List<Finding>? {
   findings
 }
 
+// The rate at all the questions that aren't blamed. A finding's `usual` may include one that is.
+pub fn unblamed_rate(tally: Tally, findings: [Finding]) -> Rate {
+  var rates = List<Rate>()
+  for question, rate in tally.by_question {
+    if not findings.any(finding => finding.cause == :question(question)) { rates.push(rate) }
+  }
+
+  pooled(rates)
+}
+
 // A question or the length is only blamed on five walk-aways, at 1.3 times the usual rate. The rate
 // that's given for a question or the first screen is its own.
 spec fn is_fair(tally: Tally, finding: Finding) -> Bool {

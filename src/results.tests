@@ -151,7 +151,7 @@ test "the verdict waits for 30 visits, and then names the cause" with test_tabs 
       (
         [0, 0, 0],
         "It's the first screen",
-        "100% leave without answering anything, whichever question comes first.",
+        "100% leave at their first question, without answering anything.",
       ),
       ([3, 3, 3], "Nearly everyone finishes", ""),
     )

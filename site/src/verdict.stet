@@ -1,7 +1,7 @@
 // The diagnosis, in a curator's words.
 import locale
-import ../../share/diagnosis { diagnose, Finding, min_visits }
-import ../../share/tally { Tally }
+import ../../share/diagnosis { diagnose, Finding, min_visits, unblamed_rate }
+import ../../share/tally { Rate, Tally }
 import ../../share/wording { letter, Question }
 import ./charts { ordinal, percent }
 
@@ -42,27 +42,28 @@ pub view Verdict(questions: [Question], tally: Tally) {
       <progress aria-label="Visits so far" value={tally.visits} max={min_visits}></progress>
     } else if findings.is_empty() {
       <p>
-        "No question or position loses clearly more visitors than the others. More visits may yet show a difference."
+        "No one question stands out from the rest, and quitting doesn't clearly rise with the length. More visits may yet show a cause."
       </p>
     } else {
+      others = unblamed_rate(tally, findings)
       <ul>
-        for index, finding in findings key index { <li>{evidence(finding, questions)}</li> }
+        for index, finding in findings key index { <li>{evidence(finding, questions, others)}</li> }
       </ul>
     }
   </div>
 }
 
-fn evidence(finding: Finding, questions: [Question]) -> Text {
+fn evidence(finding: Finding, questions: [Question], others: Rate) -> Text {
   (high, usual) = (percent(finding.high.fraction()), percent(finding.usual.fraction()))
   match finding.cause {
     :question(index) => {
-      "Question {letter(index)}, “{questions[index].wording.prompt}”, loses {high} of those who reach it. The others lose {usual}."
+      "Question {letter(index)}, “{questions[index].wording.prompt}”, loses {high} of those who reach it. The others lose {percent(others.fraction())}."
     }
     :length(from) => {
       "Visitors tire. From the {ordinal(from)} position on, the quitting rate is {high}, up from {usual}."
     }
     :first_screen => {
-      "{high} leave without answering anything, whichever question comes first."
+      "{high} leave at their first question, without answering anything."
     }
   }
 }

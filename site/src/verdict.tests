@@ -1,6 +1,5 @@
 import messages
 import ../../share/made_up_crowd { made_up_tally }
-import ../../share/tally { Rate }
 import ../../share/trail { QuestionCount }
 import ../../share/wording { Wording }
 import ./charts { share }
@@ -46,8 +45,8 @@ test "each rate that a verdict quotes can be worked out from the two charts" (
         :first_screen => [[tally.by_position[0]]]
       }
 
-      expect percentages_in(evidence(finding, questions))
-        == expected.map(rates => taken_together(rates))
+      sentence = evidence(finding, questions, unblamed_rate(tally, findings))
+      expect percentages_in(sentence) == expected.map(rates => taken_together(rates))
     }
   }
 }
