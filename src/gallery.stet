@@ -2,11 +2,12 @@
 import calls
 import time
 import server/backend { Tx, User }
+import server/private_rows { Private }
 import ../share/survey_details { Details }
 import ../share/trail { QuestionCount, Trail }
 import ../share/wording { Answer, Wording }
 import ./access
-import ./state { State, Survey, VisitKey }
+import ./state { museum, State, Survey, VisitKey }
 import ./visit { Visit }
 
 // This is far more than a gallery holds, and limits how fast a stranger can fill the server.
@@ -37,6 +38,9 @@ export mutation begin(user: User?, edit db: State, edit tx: Tx, survey_id: Text)
       and not ((old db).visits.row((survey_id, earlier_visits - 200)) is some(earlier)
         and earlier.began <= tx.now < earlier.began + 1m))
   claim if succeeds { is_turn_of(result, db, (survey_id, earlier_visits)) }
+  claim if succeeds {
+    db.visits.differs_only_at((old db).visits, (survey_id, earlier_visits))
+  }
 
   access.check_nobody_signed_in(user)
   survey = access.open_survey(db, survey_id) else fail calls.invalid("This survey isn't open.")
@@ -75,9 +79,10 @@ export mutation answer(
       and wording_shown(old db, key)?.format.accepts(given) == true)
   claim if succeeds and held is some((key, visit)) {
     visit.trail.showing() is some(question)
-      and db.answers.row((key.0, question, key.1)) == access.sealed(given)
+      and db.answers.row((key.0, question, key.1)) == Private(museum, given)
       and db.visits.row(key)?.trail.answered == position + 1
       and is_turn_of(result, db, key)
+      and db.visits.differs_only_at((old db).visits, key)
   }
 
   ((survey_id, number), visit) = access.live_visit(db, ticket, tx.now)
@@ -102,6 +107,7 @@ export mutation stay(edit db: State, edit tx: Tx, ticket: Text) -> Turn by anyon
   claim if succeeds and held is some((key, visit)) {
     db.visits.row(key) == Visit { ..visit, progress: :underway(tx.now + result.limit) }
       and is_turn_of(result, db, key)
+      and db.visits.differs_only_at((old db).visits, key)
   }
 
   (key, visit) = access.live_visit(db, ticket, tx.now)

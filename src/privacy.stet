@@ -17,12 +17,7 @@ type Call =
   | stay(ticket: Text)
   | leave(ticket: Text)
 
-type Reply =
-  | welcome(Welcome?)
-  | turn(Turn?)
-  | done
-  | refused(CallError)
-  | failed(error.Error)
+type Reply = welcome(Welcome?) | turn(Turn?) | done | refused(CallError) | failed(error.Error)
 
 fn reply_to(edit db: State, edit tx: Tx, call: Call) -> Reply {
   match call {
