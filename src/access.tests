@@ -1,7 +1,8 @@
+import calls { Edit, Seen }
 import server/access_test { Customer }
-import server/scenarios { anonymous }
+import server/scenarios { anonymous, checkpoint }
 import server/two_worlds
-import ./account { joined, signed_in }
+import ./account { joined, mailed_code, signed_in }
 import ./answers { visit_saying }
 import ./gallery { arrive, say_yes }
 import ./kiosk { opened_with_each_kind }
@@ -9,6 +10,7 @@ import ./main { play }
 import ./people { invited }
 import ./questions { drafted }
 import ./surveys
+import ./reset
 
 // The museum's staff all work on the same surveys, so this is about roles and outsiders. It finds
 // each export by itself.
@@ -29,6 +31,21 @@ test "only staff can tell what a member's email address is" with scenarios {
       () => admin.post_call(Server.people.invite("Ann", "ann@example.com", :curator)),
       () => admin.post_call(Server.people.invite("Ann", "amy@example.com", :curator)),
     )
+
+    // The test can't make up arguments for these.
+    id = drafted(admin, ["A", "B"])
+    draft = admin.send(Server.surveys.one(id))
+    question = draft.questions[0]
+    open_id = opened_with_each_kind(admin)
+    visit_saying(open_id, [:wrote("Tusks")])
+    for outsider in [copy bo, anonymous()] {
+      rewording = Edit.of(question.wording, question.wording)
+      _ = outsider.post_call(Server.questions.reword(id, question.id, rewording))
+      _ = outsider.post_call(Server.questions.remove(id, Seen.of(question)))
+      _ = outsider.post_call(Server.surveys.open(Seen.of(draft)))
+      _ = outsider.post_call(Server.gallery.begin(open_id))
+      _ = outsider.post_call(Server.answers.remove(open_id, 0, 0))
+    }
   })
 }
 
@@ -53,6 +70,11 @@ test "nothing that a visitor calls tells them what the one before answered" with
     }
 
     expect turn.asked.prompt == "Why?"
+
+    // The test can't make up a code that works.
+    since = checkpoint()
+    admin.send(Server.people.invite("Cy", "cy@example.com", :curator))
+    visitor.send(Server.reset.set_password(mailed_code("cy", since), "a-password"))
   })
 }
 
