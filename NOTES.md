@@ -1,7 +1,28 @@
 # Notes
 
 ## Open questions
-None.
+- **Should an evaluator be able to discard visits?** Anyone who has a gallery link can add 200 false
+  visits a minute, which skews the figures for good and turns real visitors away meanwhile. The only
+  cure is to close the survey and run a copy. Discarding would break rules 4 and 11.
+- **Do the tablets share a network address with the public?** The server takes 100,000 changes a day
+  from one address. A script can use those up in five seconds, with no link, and nobody at that
+  address can then answer for a day. README.md says to keep the tablets off the public Wi-Fi. The
+  alternative is an account for each tablet, which staff would have to set up.
+- **Where does a visitor count who answers, and presses "I'd like to stop" or "Start again" before
+  the next question comes?** They count against that next question, as after an outage, though they
+  never saw it. The brief says the one that was showing, but they answered that. Counting them
+  against none would mean that the charts no longer add up to the walk-aways.
+- **Should the verdict name early leaving?** If the first two positions lose many and the rest few,
+  it says "No one cause stands out". If only the second does, it says that visitors tire. The chart
+  by position shows both plainly.
+- **Should the verdict be stricter, for curators who keep looking?** On crowds that leave at random,
+  someone who looks at every tenth visit up to 500 sees a cause named at some point in about one
+  survey in five. A stricter test would need more visits to find a real one.
+- **Should the estimate warn of a question that only puts people off at one position?** With one
+  that loses 80% when it's first, a version of two questions is given 77% where 58% would finish,
+  however many visits there are. Only README.md warns of that.
+- **Should one admin be protected from the others?** Any admin can demote or disable any other, so
+  that one who leaves can be removed. Whoever runs the server can add a new one.
 
 ## Rules that always hold
 A *visit* is what the brief calls a session: one visitor's go at one survey.
@@ -51,7 +72,10 @@ Figures:
 - A visitor who presses "I'd like to stop" or "Start again" has walked away at once. One who reloads
   or closes the page can't resume, and has walked away when their visit expires.
 - The page asks "Still there?" for the last 15 seconds, and returns to its welcome 8 seconds after a
-  visit ends.
+  visit ends. It counts from when each call was made, so on a slow network it may warn early.
+- A visitor whose answer was saved unheard, and who then gives another, is moved on to the next
+  question. The first answer is the one that's kept.
+- A message about a visitor's press goes at the next screen, or after 8 seconds between visits.
 - The answers of a visitor who walked away are kept and shown.
 - A visit can't begin on a device where staff are signed in. They have a preview, which isn't counted.
 - A survey takes at most 200 new visits a minute, and asks any more to try again.
@@ -61,4 +85,5 @@ Figures:
 - Removing a written answer changes no rate.
 - The verdict and the estimate wait for 30 visits. A cause needs five walk-aways, a rate 1.3 times
   the usual one, and more of a difference than luck explains. "The first screen" is also named if
-  every question loses over two thirds of those who get it first.
+  every question loses over two thirds of those who get it first. In its sentences, "the others" are
+  the questions that it doesn't blame.

@@ -36,8 +36,8 @@ The proofs take Stet's store at its word, and say nothing of a call that panics.
 - An answer is never reworded. Only a written one is removed, and only by an evaluator or an admin.
 
 **A visitor's calls.**
-- Beginning is refused only if the survey isn't open, someone is signed in on the device, or 200 visits have begun in the last minute. A live visit can always stay, leave, or give an answer that fits the question showing.
-- The answer that's saved is the one that was given. The question that a visitor is sent is the one that they'd count against, and the time limit is their survey's. Leaving ends their own visit, and no other.
+- The app refuses to begin a visit only if the survey isn't open, someone is signed in on the device, or 200 visits have begun in the last minute. A live visit can always stay, leave, or give an answer that fits the question showing. The server's own limits come before that, such as the one on calls from one address.
+- The answer that's saved is the one that was given. The question that a visitor is sent is the one that they'd count against, and the time limit is their survey's. Leaving ends their own visit, and none of their calls changes anyone else's.
 - No reply or refusal from the five calls in src/gallery.stet depends on a saved answer. That leaves out how long a reply takes. Only one function can give out a saved answer, and it takes a signed-in user.
 - No handler of the gallery's screen writes to the browser's storage.
 
@@ -47,7 +47,7 @@ The proofs take Stet's store at its word, and say nothing of a call that panics.
 - The grid's rows and columns add up to the two charts. A rate is those who quit over those who reached it, from 0% to 100%, and there's none if nobody reached it.
 
 **The verdict and the estimate.**
-- There's a verdict from the 30th visit on, and none before. It only blames a question or the length if the rate that it quotes has five walk-aways and is 1.3 times the usual one. For a question, that's its own rate. Working out the other rates that it quotes is only tested.
+- There's a verdict from the 30th visit on, and none before. It only blames a question or the length if the rate that it quotes has five walk-aways and is 1.3 times the one that it was compared with. For a question, that's its own rate. Working out the other rates, and that a real cause is ever named, are only tested.
 - There's an estimate exactly when there have been 30 visits, someone got to the version's last position, and someone was shown each of its questions. So after 30 visits, every version has one if anyone has finished.
 - An estimate is never over 100%, or below the share who really finished the whole survey. Unticking a question never lowers it, or takes it away while any are ticked.
 
@@ -57,10 +57,11 @@ The proofs take Stet's store at its word, and say nothing of a call that panics.
 
 ## What's only tested
 - The rest of the page, including how it rounds and shows each figure, and that it never shows one visitor's typing to the next or keeps it on the device.
-- Whether the verdict names the real cause, and how close the estimate is for a chosen set of questions. They're statistics, tested on simulated crowds whose reasons are known. When those crowds leave at random, about 3 verdicts in 100 still name a cause. It's likelier for someone who keeps looking as visits come in.
+- Whether the verdict names the real cause, and how close the estimate is for a chosen set of questions. They're statistics, tested on simulated crowds whose reasons are known. When those crowds leave at random, about 3 verdicts in 100 still name a cause. Someone who keeps looking as 500 visits come in sees one named, at some point, in about one such survey in five.
 - The answers' totals, the list of written answers and the spreadsheet.
 - That an evaluator's valid changes to a survey are accepted, and saved as they were made.
 - Who may read what, and signing in. That no other call gives a visitor an answer is tested by comparing two runs that differ only in one.
+- That closing a survey doesn't end anyone's visit.
 - Expiry, lost replies, crashes and people acting at once. src/counting.tests compares the whole server with a plain list of visits.
 
 ## Finding your way
@@ -72,7 +73,7 @@ The proofs take Stet's store at its word, and say nothing of a call that panics.
 The page uses Stet's look, data tables, sortable list, tabs, dialogs and toasts. Stet has no part for charts, so the bars are plain HTML. Menus and tooltips were left out because every action fits as a button, and every figure is printed beside its bar.
 
 ## Putting it online
-Stet's pages are experimental, and `stet doc KNOWN.pages` lists their known bugs. A gallery tablet keeps the old page until it's reloaded, so reload each one after a new release.
+Stet's pages are experimental, and `stet doc KNOWN.pages` lists their known bugs. A gallery tablet keeps the old page until it's reloaded, so reload each one after a new release. Give the tablets a network address that the public's Wi-Fi doesn't share, since the server takes only 100,000 changes a day from each.
 
 For a hosting service, run `stet release --verify --target x86_64-linux-gnu` and then `stet deploy docker`, which adds a Dockerfile and out/backup. Ship everything in out/, and give it these settings. `stet doc DEPLOY BACKUPS` has the rest.
 - HOST=0.0.0.0 serves other machines, and PORT is 8080 by default. HOSTS lists the names that people call it by, separated by commas, such as notes.example.com or a router's nas.lan or nas.fritz.box. The server refuses any other, apart from an address or a local name such as localhost.
