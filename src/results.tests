@@ -207,6 +207,19 @@ test "the verdict doesn't say that positions are alike when the early ones lose 
   })
 }
 
+test "the length isn't blamed when the shortest version would keep nobody more" with test_tabs {
+  play(() => {
+    admin = signed_in("admin")
+    id = opened(admin, ["A", "B", "C", "D", "E"])
+    for number in 0..60 { _ = visit_for(id, [1, 5][number % 2]) }
+    tab = admin.open_tab("/surveys/{id}/shorter")
+    expect tab.texts(css(".by-length b")) == ["100%", "50%", "50%", "50%", "50%"]
+    tab.visit("/surveys/{id}")
+    expect tab.texts(css(".position-rates b")) == ["0%", "50%", "0%", "0%", "0%"]
+    expect tab.texts(css(".verdict h2")) == ["It's the start"]
+  })
+}
+
 test "a curator sees how many would have finished at each length" with test_tabs {
   play(() => {
     tab = invited("cy").0.open_tab("/surveys/{after_seven_visits(signed_in("admin"))}")
