@@ -29,6 +29,11 @@ pub fn diagnose(tally: Tally) -> List<Finding>? {
     every finding in findings { is_fair(tally, finding) }
   }
 
+  // No version has fewer than two questions, so cutting can't keep those who left before the third.
+  claim if result is some(findings) and findings.any(finding => finding.cause is :length(_)) {
+    tally.size() > 2 and tally.by_position[2..].sum(rate => rate.quit) >= 5
+  }
+
   if tally.visits < min_visits { return none }
 
   var findings = question_findings(tally)

@@ -1,5 +1,14 @@
 import ./made_up_crowd { made_up_tally }
 import ./trail { QuestionCount }
+import ./wording { min_questions }
+
+table Risk | chance: F64 {
+  nil      | 0.0
+  slight   | 0.03
+  fair     | 0.15
+  high     | 0.4
+  dire     | 0.93
+}
 
 const tiring = Cause.length(0)
 
@@ -59,6 +68,19 @@ test "a position that few get past is named, though there's little after it to c
   tally = made_up_tally(6, 120, 0, (_, position) => if position == cliff { risk } else { 0.0 })
   expected: Cause = if cliff == 0 { :first_screen } else { :length(cliff) }
   expect (diagnose(tally) else []).map(finding => finding.cause) == [expected]
+}
+
+test "the length is only blamed if the shortest version would have kept five more visitors" (
+  size: QuestionCount,
+  extra_visits: u8,
+  seed: u16,
+  by_position: [Risk; 12],
+) {
+  visits = min_visits + Int(extra_visits)
+  tally = made_up_tally(size, visits, seed, (_, position) => by_position[position].chance)
+  if (diagnose(tally) else []).any(finding => finding.cause is :length(_)) {
+    expect tally.would_finish[min_questions - 1] >= tally.finished + 5
+  }
 }
 
 test "a difference that's real but tiny isn't reported" {
