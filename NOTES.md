@@ -12,9 +12,6 @@
   the next question comes?** They count against that next question, as after an outage, though they
   never saw it. The brief says the one that was showing, but they answered that. Counting them
   against none would mean that the charts no longer add up to the walk-aways.
-- **Should the verdict name early leaving?** If the first two positions lose many and the rest few,
-  it says "No one cause stands out". If only the second does, it says that visitors tire. The chart
-  by position shows both plainly.
 - **Should the verdict be stricter, for curators who keep looking?** On crowds that leave at random,
   someone who looks at every tenth visit up to 500 sees a cause named at some point in about one
   survey in five. A stricter test would need more visits to find a real one.
@@ -62,6 +59,14 @@ Figures:
 13. With many visits, the estimate is close to what happens when the shorter version is really run.
     If that version would really do worse than a longer one, rule 12 comes first.
 
+The verdict:
+
+14. The length is never blamed unless at least five visitors walked away at the third position or
+    later.
+15. Every rate that a verdict quotes can be worked out from the charts below it.
+16. A plain bad question and plain tiring are each found in nine crowds of ten, and nine crowds in
+    ten that leave at random are given no cause.
+
 ## Other rules that a user would notice
 - A visitor can't skip a question. An evaluator can offer "Rather not say" as a choice.
 - Each survey has its own time limit, from 30 seconds to 10 minutes without an answer or any typing.
@@ -87,3 +92,8 @@ Figures:
   the usual one, and more of a difference than luck explains. "The first screen" is also named if
   every question loses over two thirds of those who get it first. In its sentences, "the others" are
   the questions that it doesn't blame.
+- "The start" is named when the second position loses clearly more than the later ones together, and
+  a bad question doesn't explain it. If fewer than five visitors got to a third position, as with
+  two questions, it's compared with the first instead. It takes the place of "the first screen", and
+  the length is then judged on the third position onward alone. Its sentence gives the rates at the
+  first and second positions, and at the later ones if anyone reached them.

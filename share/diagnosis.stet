@@ -11,6 +11,9 @@ pub const min_visits = 30
 const min_quits = 5
 const min_ratio = 1.3
 
+// The second position is only compared with the later ones if this many visitors got to them.
+const min_past_second = 5
+
 // How many standard deviations count as more than luck. That rises with the number of questions,
 // since each gives luck another try. diagnosis.tests measures how often there's a false alarm.
 fn question_bar(tally: Tally) -> F64 { 2.2 + 0.12 * F64(tally.size()) }
@@ -20,7 +23,7 @@ fn position_bar(tally: Tally) -> F64 { 2.2 + 0.05 * F64(tally.size()) }
 pub data Finding { cause: Cause, high: Rate, usual: Rate }
 
 // `length` has the first position of those that make up its high rate.
-pub type Cause = question(Size) | length(Size) | first_screen
+pub type Cause = question(Size) | length(Size) | first_screen | start
 
 // Gives none while it's too early to say.
 pub fn diagnose(tally: Tally) -> List<Finding>? {
@@ -37,16 +40,22 @@ pub fn diagnose(tally: Tally) -> List<Finding>? {
   if tally.visits < min_visits { return none }
 
   var findings = question_findings(tally)
-  at_once = first_screen_finding(tally)
+  early = start_finding(tally) else first_screen_finding(tally)
 
-  // Those who only came to look would hide any tiring among the rest.
-  if length_finding(tally, from: if at_once is none { 0 } else { 1 }) is some(found) {
-    findings.push(found)
+  // Those who leave early would hide any tiring among the rest, or pass for it.
+  from: Size = match early?.cause {
+    some(:start) => 2
+    some(_) => 1
+    none => 0
   }
 
-  if at_once is some(found) { findings.push(found) }
+  if length_finding(tally, from) is some(found) { findings.push(found) }
+  if early is some(found) { findings.push(found) }
   findings
 }
+
+// The rate at all the positions after the second.
+pub fn later_rate(tally: Tally) -> Rate { pooled(tally.by_position[2..]) }
 
 // The rate at all the questions that aren't blamed. A finding's `usual` may include one that is.
 pub fn unblamed_rate(tally: Tally, findings: [Finding]) -> Rate {
@@ -58,8 +67,8 @@ pub fn unblamed_rate(tally: Tally, findings: [Finding]) -> Rate {
   pooled(rates)
 }
 
-// A question or the length is only blamed on five walk-aways, at 1.3 times the usual rate. The rate
-// that's given for a question or the first screen is its own.
+// Any cause but the first screen is only blamed on five walk-aways, at 1.3 times the usual rate.
+// The rate that's given for a question, the first screen or the second position is its own.
 spec fn is_fair(tally: Tally, finding: Finding) -> Bool {
   Finding { cause, high, usual } = finding
   stands_out = high.quit >= 5
@@ -69,6 +78,7 @@ spec fn is_fair(tally: Tally, finding: Finding) -> Bool {
     :question(question) => stands_out and tally.by_question.get(question) == high
     :length(from) => stands_out and 0 < from < tally.size()
     :first_screen => tally.by_position.get(0) == high
+    :start => stands_out and tally.by_position.get(1) == high
   }
 }
 
@@ -88,6 +98,19 @@ fn question_findings(tally: Tally) -> List<Finding> {
   }
 
   findings
+}
+
+// Compares the second position with the later ones, or with the first if too few got to those.
+fn start_finding(tally: Tally) -> Finding? {
+  has_later = tally.size() > 2 and tally.by_position[2].reached >= min_past_second
+  (usual, score) = if has_later {
+    (later_rate(tally), excess(tally.cells.map(row => row[1..].list()), at => at == 0))
+  } else {
+    (tally.by_position[0], excess(tally.cells.map(row => row[..2].list()), at => at == 1))
+  }
+
+  finding = Finding { cause: :start, high: tally.by_position[1], usual }
+  if score >= position_bar(tally) and finding.matters() { finding } else { none }
 }
 
 // Later positions may be high again from tiring, so the first is compared with just the second.
@@ -110,10 +133,10 @@ fn first_screen_finding(tally: Tally) -> Finding? {
 }
 
 // Looks for the position from which visitors most clearly leave faster than they did before it.
-fn length_finding(tally: Tally, from: Size = 0) -> Finding? {
+fn length_finding(tally: Tally, from: Size) -> Finding? {
   claim if result is some(finding) { is_fair(tally, finding) }
 
-  if from + 1 >= tally.size() { return none }
+  if from + 1 >= tally.size() or later_rate(tally).quit < min_quits { return none }
   strata = tally.cells.map(row => row[from..].list())
   (turn, score) =
     standout(from + 1, tally.size(), split => excess(strata, at => from + at >= split))

@@ -53,6 +53,12 @@ test "those who only came to look don't hide tiring" {
   expect times_found([tiring, :first_screen], (_, position) => risks[position]) >= 90
 }
 
+test "a spike at the second position is the start, and a rise that lasts is the length" {
+  (spike, rise) = ([0.05, 0.35, 0.04, 0.04, 0.04, 0.04], [0.04, 0.25, 0.25, 0.25, 0.25, 0.25])
+  expect times_found([:start], (_, position) => spike[position]) >= 90
+  expect times_found([tiring], (_, position) => rise[position]) >= 90
+}
+
 test "when visitors leave at random, a cause is seldom named" {
   (size, visits) = (each(2, 6, 12), each(30, 200))
   expect times_found([], size: size, visits: visits, (_, _) => 0.1) >= 90
@@ -64,9 +70,14 @@ test "nothing is said of 29 visits, and nothing is blamed if everyone finishes" 
 }
 
 test "a position that few get past is named, though there's little after it to compare with" {
-  (cliff, risk) = (each(0, 1, 4), each(0.9, 1.0))
+  (cliff, risk) = (each(0, 1, 2, 4), each(0.9, 1.0))
   tally = made_up_tally(6, 120, 0, (_, position) => if position == cliff { risk } else { 0.0 })
-  expected: Cause = if cliff == 0 { :first_screen } else { :length(cliff) }
+  expected: Cause = match cliff {
+    0 => :first_screen
+    1 => :start
+    else => :length(cliff)
+  }
+
   expect (diagnose(tally) else []).map(finding => finding.cause) == [expected]
 }
 

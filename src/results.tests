@@ -199,9 +199,14 @@ test "the verdict doesn't say that positions are alike when the early ones lose 
   play(() => {
     admin = signed_in("admin")
     id = opened(admin, ["A", "B", "C", "D", "E"])
-    for number in 0..60 { _ = visit_for(id, [0, 0, 1, 5][number % 4]) }
+
+    // Four leave at each of the first two positions, which is one too few to name a cause.
+    for number in 0..40 {
+      _ = visit_for(id, if number < 8 { number / 4 } else { 5 })
+    }
+
     tab = admin.open_tab("/surveys/{id}")
-    expect tab.texts(css(".position-rates b")) == ["50%", "50%", "0%", "0%", "0%"]
+    expect tab.texts(css(".position-rates b")) == ["10%", "11%", "0%", "0%", "0%"]
     expect tab.texts(css(".verdict p")).last()
       == "No one question stands out from the rest, and quitting doesn't clearly rise with the length. More visits may yet show a cause."
   })

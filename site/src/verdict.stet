@@ -1,6 +1,6 @@
 // The diagnosis, in a curator's words.
 import locale
-import ../../share/diagnosis { diagnose, Finding, min_visits, unblamed_rate }
+import ../../share/diagnosis { diagnose, Finding, later_rate, min_visits, unblamed_rate }
 import ../../share/tally { Rate, Tally }
 import ../../share/wording { letter, Question }
 import ./charts { ordinal, percent }
@@ -13,6 +13,7 @@ pub fn headline(tally: Tally) -> Text {
       :question(index) => letters.push(letter(index))
       :length(_) => reasons.push("the length")
       :first_screen => reasons.push("the first screen")
+      :start => reasons.push("the start")
     }
   }
 
@@ -47,13 +48,15 @@ pub view Verdict(questions: [Question], tally: Tally) {
     } else {
       others = unblamed_rate(tally, findings)
       <ul>
-        for index, finding in findings key index { <li>{evidence(finding, questions, others)}</li> }
+        for index, finding in findings key index {
+          <li>{evidence(finding, questions, tally, others)}</li>
+        }
       </ul>
     }
   </div>
 }
 
-fn evidence(finding: Finding, questions: [Question], others: Rate) -> Text {
+fn evidence(finding: Finding, questions: [Question], tally: Tally, others: Rate) -> Text {
   (high, usual) = (percent(finding.high.fraction()), percent(finding.usual.fraction()))
   match finding.cause {
     :question(index) => {
@@ -64,6 +67,12 @@ fn evidence(finding: Finding, questions: [Question], others: Rate) -> Text {
     }
     :first_screen => {
       "{high} leave at their first question, without answering anything."
+    }
+    :start => {
+      first = percent(tally.by_position[0].fraction())
+      early = "Visitors leave early: {first} at their first question, and {high} of the rest at their second."
+      later = later_rate(tally).fraction() else return early
+      "{early} Later positions lose {percent(later)}."
     }
   }
 }

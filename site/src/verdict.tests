@@ -18,11 +18,15 @@ test "each rate that a verdict quotes can be worked out from the two charts" (
   dislikes: [u8; 12],
   tiring: u8,
   glancing: u8,
+  losing_heart: u8,
 ) {
   tally = made_up_tally(size, 300, seed, (question, position) => {
     dislike = if dislikes[question] % 3 == 1 { 0.4 } else { 0.02 }
-    dislike
-      + if position == 0 { 0.2 * F64(glancing % 2) } else { 0.03 * F64(tiring % 2 * position) }
+    dislike + match position {
+      0 => 0.2 * F64(glancing % 2)
+      1 => 0.03 * F64(tiring % 2) + 0.5 * F64(losing_heart % 3)
+      else => 0.03 * F64(tiring % 2 * position)
+    }
   })
 
   questions =
@@ -32,8 +36,8 @@ test "each rate that a verdict quotes can be worked out from the two charts" (
   unblamed =
     List.filled_by(size, question => Size(question)).filter(it => not causes.has(:question(it)))
 
-  // Those who only came to look are left out of the rate that tiring is compared with.
-  early = Int(causes.has(:first_screen))
+  // Those who left early are left out of the rate that tiring is compared with.
+  early = if causes.has(:start) { 2 } else { Int(causes.has(:first_screen)) }
   with Intl = messages.English {} {
     for finding in findings {
       expected: List<List<Rate>> = match finding.cause {
@@ -43,9 +47,17 @@ test "each rate that a verdict quotes can be worked out from the two charts" (
         ]
         :length(from) => [tally.by_position[from..], tally.by_position[early..from]]
         :first_screen => [[tally.by_position[0]]]
+        :start => {
+          spans: List<List<Rate>> = [
+            tally.by_position[..1],
+            tally.by_position[1..2],
+            tally.by_position[2..],
+          ]
+          spans.filter(rates => rates.any(rate => rate.reached > 0))
+        }
       }
 
-      sentence = evidence(finding, questions, unblamed_rate(tally, findings))
+      sentence = evidence(finding, questions, tally, unblamed_rate(tally, findings))
       expect percentages_in(sentence) == expected.map(rates => taken_together(rates))
     }
   }
