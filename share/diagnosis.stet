@@ -37,6 +37,13 @@ pub fn diagnose(tally: Tally) -> List<Finding>? {
     tally.size() > 2 and tally.by_position[2..].sum(rate => rate.quit) >= 5
   }
 
+  // The start accounts for the first two positions, so the length is judged on the rest alone.
+  claim if result is some(findings) and findings.any(finding => finding.cause == :start) {
+    every finding in findings {
+      finding.cause != :first_screen and if finding.cause is :length(turn) { turn > 2 }
+    }
+  }
+
   if tally.visits < min_visits { return none }
 
   var findings = question_findings(tally)
@@ -84,7 +91,7 @@ spec fn is_fair(tally: Tally, finding: Finding) -> Bool {
 
 // The worst question is set aside each time, so that it can't make a second one look normal.
 fn question_findings(tally: Tally) -> List<Finding> {
-  claim every finding in result { is_fair(tally, finding) }
+  claim every finding in result { is_fair(tally, finding) and finding.cause is :question(_) }
 
   var findings = List<Finding>(), rest = List.filled_by(tally.size(), question => question)
   while rest.size >= 2 {
@@ -102,6 +109,8 @@ fn question_findings(tally: Tally) -> List<Finding> {
 
 // Compares the second position with the later ones, or with the first if too few got to those.
 fn start_finding(tally: Tally) -> Finding? {
+  claim if result is some(finding) { is_fair(tally, finding) and finding.cause == :start }
+
   has_later = tally.size() > 2 and tally.by_position[2].reached >= min_past_second
   (usual, score) = if has_later {
     (later_rate(tally), excess(tally.cells.map(row => row[1..].list()), at => at == 0))
@@ -135,6 +144,8 @@ fn first_screen_finding(tally: Tally) -> Finding? {
 // Looks for the position from which visitors most clearly leave faster than they did before it.
 fn length_finding(tally: Tally, from: Size) -> Finding? {
   claim if result is some(finding) { is_fair(tally, finding) }
+  claim if result is some(finding) { finding.cause is :length(turn) and turn > from }
+  claim if result is not none { tally.by_position[2..].sum(rate => rate.quit) >= 5 }
 
   if from + 1 >= tally.size() or later_rate(tally).quit < min_quits { return none }
   strata = tally.cells.map(row => row[from..].list())

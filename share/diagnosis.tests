@@ -1,5 +1,6 @@
 import ./made_up_crowd { made_up_tally }
-import ./trail { QuestionCount }
+import ./tally { Group }
+import ./trail { QuestionCount, Trail }
 import ./wording { min_questions }
 
 table Risk | chance: F64 {
@@ -25,6 +26,19 @@ fn times_found(
     findings.map(finding => if finding.cause is :length(_) { tiring } else { finding.cause })
       == causes
   })
+}
+
+// The causes that are named if `stopped[n]` visitors answer just n questions, for each n up to all.
+fn causes_if(stopped: [Int]) -> List<Cause> {
+  size = QuestionCount(stopped.size - 1)
+  var groups = List<Group>()
+  for answered, count in stopped {
+    for _ in 0..count {
+      groups.push(Group { trail: Trail { size, first: groups.size % size, answered }, visits: 1 })
+    }
+  }
+
+  (diagnose(Tally.of(size, groups)) else panic("there are enough")).map(finding => finding.cause)
 }
 
 test "one bad question isn't mistaken for length" {
@@ -57,6 +71,27 @@ test "a spike at the second position is the start, and a rise that lasts is the 
   (spike, rise) = ([0.05, 0.35, 0.04, 0.04, 0.04, 0.04], [0.04, 0.25, 0.25, 0.25, 0.25, 0.25])
   expect times_found([:start], (_, position) => spike[position]) >= 90
   expect times_found([tiring], (_, position) => rise[position]) >= 90
+}
+
+test "early leaving hides neither a bad question nor tiring" {
+  with_question = times_found([:question(2), :start], (question, position) => {
+    0.04 + 0.3 * F64(Int(question == 2) + Int(position == 1))
+  })
+
+  risks = [0.05, 0.45, 0.02, 0.08, 0.16, 0.28]
+  expect with_question >= 90
+  expect times_found([tiring, :start], (_, position) => risks[position]) >= 90
+}
+
+// The second position loses far more than the later ones here, but not 1.3 times the first's 70%.
+test "the second position is compared with the later ones once five visitors get past it" {
+  expect causes_if([70, 26, 0, 0, 0, 4]) == [:first_screen]
+  expect causes_if([70, 25, 0, 0, 0, 5]) == [:start]
+}
+
+test "a rise from the second position is only the length once five leave at the third" {
+  expect causes_if([0, 15, 4, 41]) == []
+  expect causes_if([0, 15, 5, 40]) == [:length(1)]
 }
 
 test "when visitors leave at random, a cause is seldom named" {

@@ -225,6 +225,85 @@ test "the length isn't blamed when the shortest version would keep nobody more" 
   })
 }
 
+test "early leaving is told from tiring, on the survey and in the list" with test_tabs {
+  set_time_limit(2m)
+  play(() => {
+    admin = signed_in("admin")
+
+    // Visitors answer this many questions, in turn and over again.
+    crowd: (Int, List<Int>, Str, List<Text>) = each(
+      (
+        5,
+        [1, 5],
+        "It's the start",
+        [
+          "Visitors leave early: 0% at their first question, and 50% of the rest at their second. Later positions lose 0%.",
+        ],
+      ),
+      (
+        5,
+        [0, 0, 1, 5],
+        "It's the start",
+        [
+          "Visitors leave early: 50% at their first question, and 50% of the rest at their second. Later positions lose 0%.",
+        ],
+      ),
+      (
+        5,
+        [1, 5, 1, 4],
+        "It's the length, and the start",
+        [
+          "Visitors tire. From the 5th position on, the quitting rate is 50%, up from 0%.",
+          "Visitors leave early: 0% at their first question, and 50% of the rest at their second. Later positions lose 17%.",
+        ],
+      ),
+      (
+        5,
+        [3, 4, 5, 5],
+        "It's the length",
+        ["Visitors tire. From the 4th position on, the quitting rate is 29%, up from 0%."],
+      ),
+      (
+        5,
+        [1],
+        "It's the start",
+        ["Visitors leave early: 0% at their first question, and 100% of the rest at their second."],
+      ),
+      (
+        2,
+        [1, 1, 2, 2],
+        "It's the start",
+        ["Visitors leave early: 0% at their first question, and 50% of the rest at their second."],
+      ),
+    )
+
+    (size, answer_counts, verdict, evidence) = crowd
+    id = opened(admin, ["A", "B", "C", "D", "E"][..size])
+    for number in 0..60 {
+      _ = visit_for(id, answer_counts[number % answer_counts.size])
+    }
+
+    tab = admin.open_tab("/")
+    expect tab.texts(css(".outcome > strong")) == [verdict]
+    tab.click("Ice Age")
+    expect tab.texts(css(".verdict h2")) == [verdict]
+    expect tab.texts(css(".verdict li")) == evidence
+  })
+}
+
+test "the start isn't named when bad questions explain the second position" with test_tabs {
+  play(() => {
+    admin = signed_in("admin")
+    id = opened(admin, ["A", "B", "C", "D"])
+
+    // Everyone leaves on reaching B or D.
+    for number in 0..40 { _ = visit_for(id, [1, 0][number % 2]) }
+    tab = admin.open_tab("/surveys/{id}")
+    expect tab.texts(css(".position-rates b")) == ["50%", "100%", "–", "–"]
+    expect tab.texts(css(".verdict h2")) == ["It's questions B and D"]
+  })
+}
+
 test "a curator sees how many would have finished at each length" with test_tabs {
   play(() => {
     tab = invited("cy").0.open_tab("/surveys/{after_seven_visits(signed_in("admin"))}")
