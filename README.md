@@ -12,6 +12,13 @@ Sign in at http://127.0.0.1:8081. **Example** shows the results of a made-up sur
 
 Any admin can demote or disable any other. Anyone who has a gallery link can answer, as often as they like.
 
+## How far to trust the verdict
+It can name a question, the length, the first screen or the start. "The start" means that the second position loses clearly more than the later ones, which a shorter version wouldn't cure. With just two questions there's nothing to cut, so a clear rise at the second is called the start too.
+
+A lone spike at the third position or later may still be called the length, so look at the chart by position before you cut.
+
+On made-up crowds that leave at random, about 3 verdicts in 100 still name a cause, or up to about 5, depending on the numbers of questions and visits. Someone who keeps looking as 500 visits come in sees one named, at some point, in about one such survey in four. That's with three to nine questions, and it's less often with two or twelve.
+
 ## How far to trust the estimate
 The chart under **Shorter version** is counted, but the figure for a chosen set of questions is an estimate, and with few visits it's a rough one. On made-up crowds, nine estimates in ten were this close to what the shorter version would really get:
 
@@ -47,7 +54,8 @@ The proofs take Stet's store at its word, and say nothing of a call that panics.
 - The grid's rows and columns add up to the two charts. A rate is those who quit over those who reached it, from 0% to 100%, and there's none if nobody reached it.
 
 **The verdict and the estimate.**
-- There's a verdict from the 30th visit on, and none before. It only blames a question or the length if the rate that it quotes has five walk-aways and is 1.3 times the one that it was compared with. For a question, that's its own rate. Working out the other rates, and that a real cause is ever named, are only tested.
+- There's a verdict from the 30th visit on, and none before. It only blames a question, the length or the start if the rate that it blames has five walk-aways and is 1.3 times the one that it was compared with. For a question, that's its own rate, and for the start it's the second position's. Working out the other rates, and that a real cause is ever named, are only tested.
+- The length is never blamed unless at least five visitors walked away at the third position or later. When the start is named, the first screen isn't, and any tiring is said to begin at the fourth position or later.
 - There's an estimate exactly when there have been 30 visits, someone got to the version's last position, and someone was shown each of its questions. So after 30 visits, every version has one if anyone has finished.
 - An estimate is never over 100%, or below the share who really finished the whole survey. Unticking a question never lowers it, or takes it away while any are ticked.
 
@@ -57,7 +65,8 @@ The proofs take Stet's store at its word, and say nothing of a call that panics.
 
 ## What's only tested
 - The rest of the page, including how it rounds and shows each figure, and that it never shows one visitor's typing to the next or keeps it on the device.
-- Whether the verdict names the real cause, and how close the estimate is for a chosen set of questions. They're statistics, tested on simulated crowds whose reasons are known. When those crowds leave at random, about 3 verdicts in 100 still name a cause. Someone who keeps looking as 500 visits come in sees one named, at some point, in about one such survey in five.
+- Whether the verdict names the real cause, and how close the estimate is for a chosen set of questions. They're statistics, tested on simulated crowds whose reasons are known.
+- That each rate in a verdict's sentences can be worked out from the charts.
 - The answers' totals, the list of written answers and the spreadsheet.
 - That an evaluator's valid changes to a survey are accepted, and saved as they were made.
 - Who may read what, and signing in. That no other call gives a visitor an answer is tested by comparing two runs that differ only in one.

@@ -99,6 +99,34 @@ test "when visitors leave at random, a cause is seldom named" {
   expect times_found([], size: size, visits: visits, (_, _) => 0.1) >= 90
 }
 
+fn has_false_cause(size: QuestionCount, visits: Int, seed: Int) -> Bool {
+  diagnose(made_up_tally(size, visits, seed, (_, _) => 0.1)) != some([])
+}
+
+// README.md gives the figures in this test and the next.
+test "about 3 crowds in 100 that leave at random are given a cause, and at most 5" {
+  sizes: List<QuestionCount> = [2, 3, 4, 6, 9, 12]
+  seeds = List.filled_by(1_000, seed => seed)
+  per_thousand = sizes.flat_map(size => {
+    [30, 100, 300].map(visits => seeds.count(seed => has_false_cause(size, visits, seed)))
+  })
+
+  expect per_thousand.all(count => count <= 50)
+  expect 20 <= per_thousand.sum() / per_thousand.size <= 35
+}
+
+// A seed gives the same first visitors however many follow, so each crowd is seen as it grows.
+test "someone who keeps looking sees a false cause in about one survey in four" {
+  sizes: List<QuestionCount> = [3, 4, 6, 9]
+  seeds = List.filled_by(100, seed => seed)
+  looks = List.filled_by(48, look => min_visits + 10 * look)
+  misled = sizes.sum(size => {
+    seeds.count(seed => looks.any(visits => has_false_cause(size, visits, seed)))
+  })
+
+  expect 80 <= misled <= 120
+}
+
 test "nothing is said of 29 visits, and nothing is blamed if everyone finishes" {
   expect diagnose(made_up_tally(3, 29, 0, (question, _) => F64(Int(question == 0)))) is none
   expect diagnose(made_up_tally(3, 30, 0, (_, _) => 0.0)) == some([])
