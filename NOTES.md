@@ -1,32 +1,15 @@
 # Notes
 
 ## Open questions
-- **Should an evaluator be able to discard visits?** Anyone who has a gallery link can add 200 false
-  visits a minute, which skews the figures for good and turns real visitors away meanwhile. The only
-  cure is to close the survey and run a copy. Discarding would break rules 4 and 11.
-- **Do the tablets share a network address with the public?** The server takes 100,000 changes a day
-  from one address. A script can use those up in five seconds, with no link, and nobody at that
-  address can then answer for a day. README.md says to keep the tablets off the public Wi-Fi. The
-  alternative is an account for each tablet, which staff would have to set up.
-- **Where does a visitor count who answers, and presses "I'd like to stop" or "Start again" before
-  the next question comes?** They count against that next question, as after an outage, though they
-  never saw it. The brief says the one that was showing, but they answered that. Counting them
-  against none would mean that the charts no longer add up to the walk-aways.
-- **Should the verdict be stricter, for curators who keep looking?** On crowds that leave at random,
-  someone who looks at every tenth visit up to 500 sees a cause named at some point in about one
-  survey in five. A stricter test would need more visits to find a real one.
-- **Should the estimate warn of a question that only puts people off at one position?** With one
-  that loses 80% when it's first, a version of two questions is given 77% where 58% would finish,
-  however many visits there are. Only README.md warns of that.
-- **Should one admin be protected from the others?** Any admin can demote or disable any other, so
-  that one who leaves can be removed. Whoever runs the server can add a new one.
+None.
 
 ## Rules that always hold
 A *visit* is what the brief calls a session: one visitor's go at one survey.
 
 Who may do what:
 - A **visitor** has no account. With a survey's link they can begin a visit while it's open, and
-  answer in that visit. They see its welcome and one question at a time, and nothing else.
+  answer in that visit. They see its welcome and one question at a time, and nothing else. A gallery
+  tablet has no account either.
 - A **curator** signs in, and reads every survey with its answers and rates. They change none.
 - An **evaluator** also writes, opens and closes surveys, removes written answers, and invites or
   disables curators.
@@ -38,7 +21,7 @@ Visits:
 3. No visitor is ever shown an answer, whether it's someone else's or their own.
 4. A visit that has ended or expired can't be continued, and what it recorded stays as it was.
    Until then it has its survey's time limit from when it began, answered or stayed. Its ticket and
-   its start time never change.
+   its start time never change. No visit is ever deleted.
 5. An answer is only saved for the question that its visit was showing, only once, and only if
    it fits that question.
 6. Nobody can reword an answer, and only an evaluator can remove one, which has to be written.
@@ -51,7 +34,8 @@ Surveys:
 Figures:
 
 9. A visitor who walks away counts against the question that was showing and its position, and
-   against no other.
+   against no other. Answering a question is reaching the next, so someone who then stops counts
+   against the next, even if they press stop before it appears.
 10. A question or a position that a visitor never reached is left out of its rate.
 11. A visit that's still going is in no rate, and one that's over counts once.
 12. Unticking a question never lowers the figure, so no shorter version is given fewer finishers
@@ -65,7 +49,7 @@ The verdict:
     later.
 15. Every rate that a verdict quotes can be worked out from the charts below it.
 16. A plain bad question and plain tiring are each found in nine crowds of ten, and nine crowds in
-    ten that leave at random are given no cause.
+    ten that leave at random are given no cause. With two questions, rule 14 comes first.
 
 ## Other rules that a user would notice
 - A visitor can't skip a question. An evaluator can offer "Rather not say" as a choice.

@@ -10,14 +10,14 @@ An evaluator writes 2 to 12 questions and opens the survey on a tablet or by a l
 
 Sign in at http://127.0.0.1:8081. **Example** shows the results of a made-up survey. Invite curators and evaluators under **People**, and `stet run` prints their mail. To answer as a visitor, open a survey's gallery page in a private window, since it won't take answers where staff are signed in. `stet test` runs the tests, and needs Node 22.15 or later.
 
-Any admin can demote or disable any other. Anyone who has a gallery link can answer, as often as they like.
+Any admin can demote or disable any other. Anyone who has a gallery link can answer, as often as they like, up to a survey's 200 new visits a minute. No visit is ever deleted, so the only cure for false ones is to close the survey and run a copy.
 
 ## How far to trust the verdict
 It can name a question, the length, the first screen or the start. "The start" means that the second position loses clearly more than the later ones, which a shorter version wouldn't cure. With just two questions there's nothing to cut, so a clear rise at the second is called the start too.
 
 A lone spike at the third position or later may still be called the length, so look at the chart by position before you cut.
 
-On made-up crowds that leave at random, about 3 verdicts in 100 still name a cause, or up to about 5, depending on the numbers of questions and visits. Someone who keeps looking as 500 visits come in sees one named, at some point, in about one such survey in four. That's with three to nine questions, and it's less often with two or twelve.
+On made-up crowds that leave at random, about 3 verdicts in 100 still name a cause, or up to about 5, depending on the numbers of questions and visits. Someone who keeps looking as 500 visits come in sees one named, at some point, in about one such survey in four. That's with three to nine questions, and it's less often with two or twelve. The verdict gets no stricter for those who keep looking.
 
 ## How far to trust the estimate
 The chart under **Shorter version** is counted, but the figure for a chosen set of questions is an estimate, and with few visits it's a rough one. On made-up crowds, nine estimates in ten were this close to what the shorter version would really get:
@@ -30,7 +30,7 @@ The chart under **Shorter version** is counted, but the figure for a chosen set 
 
 So with 30 visits, "About 70%" means somewhere from 50% to 90%, and one time in ten not even that. Don't choose between two versions by a few points.
 
-Unticking a question never lowers the figure. Where luck would make it drop, it is held up, so with few visits it tends to be a few points too high, and several versions may show the same figure. More visits cure that. They don't help if a question only puts people off at certain positions, or after a certain other question, since the estimate takes a question to be equally off-putting wherever it comes. And if a position was only ever reached at questions that nobody answers, it's taken to be no more tiring than the one before.
+Unticking a question never lowers the figure. Where luck would make it drop, it is held up, so with few visits it tends to be a few points too high, and several versions may show the same figure. More visits cure that. They don't help if a question only puts people off at certain positions, or after a certain other question, since the estimate takes a question to be equally off-putting wherever it comes. With one that loses 80% only when it's first, a version of two questions is given 77% where 58% would finish. And if a position was only ever reached at questions that nobody answers, it's taken to be no more tiring than the one before.
 
 ## What's proved
 The proofs take Stet's store at its word, and say nothing of a call that panics.
@@ -82,7 +82,7 @@ The proofs take Stet's store at its word, and say nothing of a call that panics.
 The page uses Stet's look, data tables, sortable list, tabs, dialogs and toasts. Stet has no part for charts, so the bars are plain HTML. Menus and tooltips were left out because every action fits as a button, and every figure is printed beside its bar.
 
 ## Putting it online
-Stet's pages are experimental, and `stet doc KNOWN.pages` lists their known bugs. A gallery tablet keeps the old page until it's reloaded, so reload each one after a new release. Give the tablets a network address that the public's Wi-Fi doesn't share, since the server takes only 100,000 changes a day from each.
+Stet's pages are experimental, and `stet doc KNOWN.pages` lists their known bugs. A gallery tablet keeps the old page until it's reloaded, so reload each one after a new release. The tablets have no accounts, so keep them off the public Wi-Fi, on a network address of their own. The server takes only 100,000 changes a day from each address, and a script can use those up in seconds, after which nobody there can answer for a day.
 
 For a hosting service, run `stet release --verify --target x86_64-linux-gnu` and then `stet deploy docker`, which adds a Dockerfile and out/backup. Ship everything in out/, and give it these settings. `stet doc DEPLOY BACKUPS` has the rest.
 - HOST=0.0.0.0 serves other machines, and PORT is 8080 by default. HOSTS lists the names that people call it by, separated by commas, such as notes.example.com or a router's nas.lan or nas.fritz.box. The server refuses any other, apart from an address or a local name such as localhost.
