@@ -147,6 +147,7 @@ fn length_finding(tally: Tally, from: Size) -> Finding? {
   claim if result is some(finding) { finding.cause is :length(turn) and turn > from }
   claim if result is not none { tally.by_position[2..].sum(rate => rate.quit) >= 5 }
 
+  // A rise may begin at the second position, but can't rest on those who left there.
   if from + 1 >= tally.size() or later_rate(tally).quit < min_quits { return none }
   strata = tally.cells.map(row => row[from..].list())
   (turn, score) =
