@@ -4,15 +4,17 @@
 None.
 
 ## Rules that always hold
-A *visit* is what the brief calls a session: one visitor's go at one survey.
+A *visit* is what the brief calls a session: one visitor's go at one survey. An *entry* sets aside
+one visit, or the visits that began in a stretch of time.
 
 Who may do what:
 - A **visitor** has no account. With a survey's link they can begin a visit while it's open, and
   answer in that visit. They see its welcome and one question at a time, and nothing else. A gallery
   tablet has no account either.
-- A **curator** signs in, and reads every survey with its answers and rates. They change none.
-- An **evaluator** also writes, opens and closes surveys, removes written answers, and invites or
-  disables curators.
+- A **curator** signs in, and reads every survey with its visits, entries, answers and rates. They
+  change none.
+- An **evaluator** also writes, opens and closes surveys, removes written answers, makes and undoes
+  entries, and invites or disables curators.
 - An **admin** also gives out roles. Nobody gets an account without an invitation.
 
 Visits:
@@ -37,7 +39,7 @@ Figures:
    against no other. Answering a question is reaching the next, so someone who then stops counts
    against the next, even if they press stop before it appears.
 10. A question or a position that a visitor never reached is left out of its rate.
-11. A visit that's still going is in no rate, and one that's over counts once.
+11. A visit that's still going is in no rate, and one that's over counts once, unless it's set aside.
 12. Unticking a question never lowers the figure, so no shorter version is given fewer finishers
     than the whole survey really had. Nor is any given over 100%.
 13. With many visits, the estimate is close to what happens when the shorter version is really run.
@@ -50,6 +52,18 @@ The verdict:
 15. Every rate that a verdict quotes can be worked out from the charts below it.
 16. A plain bad question and plain tiring are each found in nine crowds of ten, and nine crowds in
     ten that leave at random are given no cause. With two questions, rule 14 comes first.
+
+Setting aside:
+
+17. A visit is set aside while any entry of its survey covers it. A stretch covers the visits that
+    began at or after its From and before its To, even those that began after the entry was made.
+18. Every figure is just what the visits that aren't set aside give. Each visit is in exactly one
+    of three counts: "Visits", "Answering now" or set aside.
+19. Setting aside loses nothing. No visit or answer is changed by it, and once an entry is undone,
+    every figure is what it would be had the entry never been made.
+20. Only an evaluator or an admin makes or undoes an entry, and only staff see one. Nothing that a
+    visitor is sent depends on one.
+21. An entry says who really made it and when, and is never edited.
 
 ## Other rules that a user would notice
 - A visitor can't skip a question. An evaluator can offer "Rather not say" as a choice.
@@ -72,10 +86,14 @@ The verdict:
   back to being a draft if nobody has visited.
 - An open survey's questions are locked. Its title, welcome and time limit can always be changed.
 - Removing a written answer changes no rate.
-- The verdict and the estimate wait for 30 visits. A cause needs five walk-aways, a rate 1.3 times
-  the usual one, and more of a difference than luck explains. "The first screen" is also named if
-  every question loses over two thirds of those who get it first. In its sentences, "the others" are
-  the questions that it doesn't blame.
+- A visit that's already set aside can be given another entry. Undoing an entry that someone else
+  has just undone does nothing. Deleting a draft deletes its entries.
+- When the clocks go back, a From or a To in the repeated hour means its first time round. One in
+  the hour that's skipped when they go forward moves on by that hour.
+- The verdict and the estimate wait for 30 visits that aren't set aside. A cause needs five
+  walk-aways, a rate 1.3 times the usual one, and more of a difference than luck explains. "The
+  first screen" is also named if every question loses over two thirds of those who get it first. In
+  its sentences, "the others" are the questions that it doesn't blame.
 - "The start" is named when the second position loses clearly more than the later ones together, and
   a bad question doesn't explain it. If fewer than five visitors got to a third position, as with
   two questions, it's compared with the first instead. It takes the place of "the first screen", and
