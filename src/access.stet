@@ -5,6 +5,7 @@
 import calls
 import server/backend { Staff, User }
 import server/private_rows { Private }
+import ../share/stretch { Stretch }
 import ../share/tally { Tally }
 import ../share/wording { Answer }
 import ./counting
@@ -25,6 +26,17 @@ pub fn survey(db: State, _reader: User, id: Str) -> Survey {
 // By their numbers. Each has its ticket, so don't send one on as it is.
 pub fn visits(db: State, _reader: User, survey_id: Str) -> Map<Int, Visit> {
   Map.of(db.visits.all().under(survey_id).to_list(), ((key, found)) => (key.1, found))
+}
+
+// The newest comes first. With a stretch, it gives only those of the visits that began in that.
+pub fn visit_numbers(db: State, _reader: User, survey_id: Str, within: Stretch?) -> List<Int> {
+  stretch =
+    within else return List.filled_by(db.visits.count_under(survey_id), number => number).reversed()
+
+  // The clock may have been put back, so the order of their times needn't be that of their numbers.
+  by_time = db.visits.all_by(it => it.began)
+  found = by_time.from((survey_id, stretch.from)).before((survey_id, stretch.to))
+  found.map(row => row.key().1).sorted().reversed()
 }
 
 // Gives none if the survey hasn't had a visitor.

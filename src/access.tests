@@ -1,4 +1,5 @@
 import calls { Edit, Seen }
+import extra/data_table { Query }
 import server/access_test { Customer }
 import server/scenarios { anonymous, checkpoint }
 import server/two_worlds
@@ -11,6 +12,7 @@ import ./people { invited }
 import ./questions { drafted }
 import ./surveys
 import ./reset
+import ./visits { between }
 
 // The museum's staff all work on the same surveys, so this is about roles and outsiders. It finds
 // each export by itself.
@@ -87,7 +89,7 @@ const only_for_accounts = """
 const only_for_evaluators = """
   /_calls/* except /_calls/account/* /_calls/reset/* /_calls/session /_calls/sign_out
   /_calls/gallery/* /_calls/surveys/list /_calls/surveys/one /_calls/results/of_survey
-  /_calls/answers/summaries /_calls/answers/written
+  /_calls/answers/summaries /_calls/answers/written /_calls/visits/list
   """
 
 const only_for_admins = """
@@ -106,7 +108,9 @@ fn set_up_users(name: Str) -> Customer {
   draft = drafted(admin, ["Was {name} here?", "Will {name} be back?"])
   [first, second] = admin.send(Server.surveys.one(draft)).questions else panic("it has two")
   admin.send(Server.questions.move(draft, second.id, some(first.id)))
-  visit_saying(opened_with_each_kind(admin), [:wrote("I'm {name}"), :picked(0)])
+  visited = opened_with_each_kind(admin)
+  visit_saying(visited, [:wrote("I'm {name}"), :picked(0)])
+  _ = user.send(Server.visits.list(visited, between("10:00", "10:30"), Query {}))
   Customer {
     people: [copy user],
     staff: [copy admin, copy clerk],  // They may see every user's data.

@@ -434,7 +434,7 @@ test "every screen of a twelve-question survey fits a phone" with test_tabs {
     for answer_count in [12, 3] { _ = visit_for(id, answer_count) }
     tab = admin.open_tab("/")
     tab.resize(360, 740)
-    for screen in ["Ice Age", "Shorter version", "Answers", "Setup", "Preview", "Start"] {
+    for screen in ["Ice Age", "Shorter version", "Answers", "Visits", "Setup", "Preview", "Start"] {
       tab.click(screen)
       expect not tab.overflows_horizontally(css("html"))
     }

@@ -14,6 +14,7 @@ import ./results
 import ./spreadsheet
 import ./state { database }
 import ./surveys
+import ./visits
 
 pub fn config() -> http.Config {
   http.Config {
@@ -31,6 +32,7 @@ pub fn add(edit router: backend.Router) {
   reset.add_routes(edit router)
   results.add_routes(edit router)
   surveys.add_routes(edit router)
+  visits.add_routes(edit router)
   router.read("GET /surveys/:id/visits.csv", spreadsheet.download)
   backend.add_sign_out(edit router, database)
   router.background(() => {

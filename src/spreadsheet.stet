@@ -40,13 +40,12 @@ fn sheet_of(db: State, user: User, survey_id: Str) -> csv.Writer {
 }
 
 fn trail_cells(number: Int, visit: Visit) -> List<Text> {
-  (outcome, left_at) = match (visit.progress, visit.trail.showing()) {
-    (:underway(_), _) => ("answering", Text(""))
-    (:over, none) => ("finished", Text(""))
-    (:over, some(question)) => ("walked away", letter(question))
+  (trail, outcome) = (visit.trail, visit.outcome())
+  left_at = match (visit.progress, trail.showing()) {
+    (:over, some(question)) => letter(question)
+    else => Text("")
   }
 
-  trail = visit.trail
   ["{number + 1}", "{visit.began}", letter(trail.first), "{trail.answered}", outcome, left_at]
 }
 

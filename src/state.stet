@@ -36,6 +36,7 @@ pub const museum = "museum"
 pub data VisitIndexes {
   ticket: store.Index<Text>,
   deadline: store.Due,
+  began: store.Index<(Text, Moment)>,  // after the survey's id
   // A survey's id, and a trail's `first` and `answered`. Results are counted from this, so they
   // take no longer as visits pile up.
   ending: store.Index<(Text, Int, Int)>,
@@ -43,6 +44,7 @@ pub data VisitIndexes {
 
 pub VisitIndexes is store.Indexes<VisitKey, Visit> {
   fn add_keys(edit self, key: VisitKey, visit: Visit) {
+    @began.add((key.0, visit.began))
     match visit.progress {
       :underway(deadline) => {
         @ticket.add_unique(visit.ticket)

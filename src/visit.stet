@@ -27,3 +27,9 @@ pub fn Visit.advanced(self, deadline: Moment) -> Visit {
 }
 
 pub fn Visit.ended(self) -> Visit { Visit { ..self, progress: :over } }
+
+// As the staff read it, on the page and in the spreadsheet.
+pub fn Visit.outcome(self) -> Str {
+  if @progress is :underway(_) { return "answering" }
+  if @trail.is_complete() { "finished" } else { "walked away" }
+}

@@ -14,6 +14,7 @@ import ./setup_screen
 import ./shorter_screen
 import ./sign_in { SignInForm }
 import ./surveys_screen
+import ./visits_screen
 import ./walk_aways_screen
 
 const config = site.Config {}

@@ -14,6 +14,7 @@ table Tab    | label: Str {
   walk_aways | "Walk-aways"
   shorter    | "Shorter version"
   answers    | "Answers"
+  visits     | "Visits"
   setup      | "Setup"
 }
 
