@@ -9,7 +9,7 @@ import ../share/stretch { Stretch }
 import ../share/tally { Tally }
 import ../share/wording { Answer }
 import ./counting
-import ./state { museum, State, Survey, VisitKey }
+import ./state { Entry, EntryKey, museum, State, Survey, VisitKey }
 import ./visit { Visit }
 
 // ## The museum's staff
@@ -33,10 +33,12 @@ pub fn visit_numbers(db: State, _reader: User, survey_id: Str, within: Stretch?)
   stretch =
     within else return List.filled_by(db.visits.count_under(survey_id), number => number).reversed()
 
-  // The clock may have been put back, so the order of their times needn't be that of their numbers.
-  by_time = db.visits.all_by(it => it.began)
-  found = by_time.from((survey_id, stretch.from)).before((survey_id, stretch.to))
-  found.map(row => row.key().1).sorted().reversed()
+  db.visits_begun_in(survey_id, stretch).map(row => row.key().1).sorted().reversed()
+}
+
+// The oldest comes first.
+pub fn entries(db: State, _reader: User, survey_id: Str) -> List<(EntryKey, Entry)> {
+  db.entries.all().under(survey_id).to_list()
 }
 
 // Gives none if the survey hasn't had a visitor.

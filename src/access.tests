@@ -5,6 +5,7 @@ import server/scenarios { anonymous, checkpoint }
 import server/two_worlds
 import ./account { joined, mailed_code, signed_in }
 import ./answers { visit_saying }
+import ./entries { set_stretch_aside, set_visit_aside }
 import ./gallery { arrive, say_yes }
 import ./kiosk { opened_with_each_kind }
 import ./main { play }
@@ -47,6 +48,7 @@ test "only staff can tell what a member's email address is" with scenarios {
       _ = outsider.post_call(Server.surveys.open(Seen.of(draft)))
       _ = outsider.post_call(Server.gallery.begin(open_id))
       _ = outsider.post_call(Server.answers.remove(open_id, 0, 0))
+      _ = outsider.post_call(Server.entries.add(open_id, :visit(0), "A test"))
     }
   })
 }
@@ -89,7 +91,7 @@ const only_for_accounts = """
 const only_for_evaluators = """
   /_calls/* except /_calls/account/* /_calls/reset/* /_calls/session /_calls/sign_out
   /_calls/gallery/* /_calls/surveys/list /_calls/surveys/one /_calls/results/of_survey
-  /_calls/answers/summaries /_calls/answers/written /_calls/visits/list
+  /_calls/answers/summaries /_calls/answers/written /_calls/visits/list /_calls/entries/list
   """
 
 const only_for_admins = """
@@ -111,6 +113,8 @@ fn set_up_users(name: Str) -> Customer {
   visited = opened_with_each_kind(admin)
   visit_saying(visited, [:wrote("I'm {name}"), :picked(0)])
   _ = user.send(Server.visits.list(visited, between("10:00", "10:30"), Query {}))
+  _ = set_stretch_aside(admin, visited, "10:00", "10:30", "{name}'s trial")
+  _ = set_visit_aside(admin, visited, 1)
   Customer {
     people: [copy user],
     staff: [copy admin, copy clerk],  // They may see every user's data.

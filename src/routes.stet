@@ -6,6 +6,7 @@ import server/verbs { Verbs }
 import ./account
 import ./account_mail
 import ./answers
+import ./entries
 import ./gallery
 import ./people
 import ./questions
@@ -26,6 +27,7 @@ pub fn config() -> http.Config {
 pub fn add(edit router: backend.Router) {
   account.add_routes(edit router)
   answers.add_routes(edit router)
+  entries.add_routes(edit router)
   gallery.add_routes(edit router)
   people.add_routes(edit router)
   questions.add_routes(edit router)

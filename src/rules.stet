@@ -87,6 +87,13 @@ pub fn only_written_answers_go(before: State, after: State) -> Bool {
   })
 }
 
+pub fn entries_stay_as_made(before: State, after: State, user_id: Str, now: Moment) -> Bool {
+  after.entries.all_changes(before.entries, (_, old_entry, new_entry) => {
+    entry = new_entry else return true
+    old_entry is none and entry.author_id == user_id and entry.made == now
+  })
+}
+
 // ## Invariants
 // A start tests these with an empty `before`, so that every saved row counts as new.
 
@@ -104,6 +111,20 @@ pub fn new_answers_fit(before: State, after: State, reader: Reader) -> Bool {
       and format_of(after, id, question) is some(format)
       and stored.read(reader) is some(given)
       and format.accepts(given)
+  })
+}
+
+pub fn entries_fit(before: State, after: State) -> Bool {
+  new_ones_fit = after.entries.all_changes(before.entries, ((id, _), _, new_entry) => {
+    match new_entry?.cover {
+      some(:visit(number)) => after.visits.has((id, number))
+      some(:stretch(_)) => after.surveys.has(id)
+      none => true
+    }
+  })
+
+  new_ones_fit and after.surveys.all_changes(before.surveys, (id, _, new_survey) => {
+    new_survey is not none or after.entries.count_under(id) == 0
   })
 }
 

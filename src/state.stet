@@ -4,6 +4,8 @@ import server/members
 import server/private_rows { Private }
 import server/saved_state
 import server/store
+import ../share/set_aside { Cover, Reason }
+import ../share/stretch { Stretch }
 import ../share/survey_details { Details }
 import ../share/wording { Answer, max_questions, min_questions, Question }
 import ./roles { Role }
@@ -29,6 +31,12 @@ pub type VisitKey = (Text, Int)
 
 // A survey's id, the question's index, and the visit's number.
 pub type AnswerKey = (Text, Int, Int)
+
+// An entry sets aside the visits that it covers, so that they're left out of every figure.
+pub data Entry { cover: Cover, reason: Reason, author_id: Text, made: Moment }
+
+// A survey's id, and the entry's own, which sorts after those of earlier ones.
+pub type EntryKey = (Text, Text)
 
 // Answers belong to the museum, so not even the visitor who gave one can read it back.
 pub const museum = "museum"
@@ -61,6 +69,7 @@ pub type State {
   pub surveys: store.Table<Text, Survey> = store.Table(),  // by id
   pub visits: store.Table<VisitKey, Visit, store.InMemory, VisitIndexes> = store.Table(),
   pub answers: store.Table<AnswerKey, Private<Answer>> = store.Table(),
+  pub entries: store.Table<EntryKey, Entry> = store.Table(),
 }
 
 pub State is store.Tables
@@ -68,6 +77,13 @@ pub State is store.Tables
 pub fn State.stage_of(self, survey_id: Str) -> Stage {
   if @surveys.get(survey_id)?.is_open == true { return :open }
   if @visits.count_under(survey_id) > 0 { :closed } else { :draft }
+}
+
+pub type VisitsByTime = store.Iter<VisitKey, Visit, store.InMemory, store.ByIndex<(Text, Moment)>>
+
+// The clock may have been put back, so the order of their times needn't be that of their numbers.
+pub fn State.visits_begun_in(self, survey_id: Str, stretch: Stretch) -> VisitsByTime {
+  @visits.all_by(it => it.began).from((survey_id, stretch.from)).before((survey_id, stretch.to))
 }
 
 pub const database = saved_state.Database<State>.new()
@@ -91,7 +107,7 @@ pub State is saved_state.Stored {
   // This runs after every change, whichever mutation or job made it. If a rule is broken, nothing
   // is saved, and each `proved require` shows that no change can break that one.
   fn rules(before: State, after: State, edit tx: saved_state.Tx) {
-    State { names, surveys, visits: _, answers: _ } = after
+    State { names, surveys, visits: _, answers: _, entries } = after
     is_evaluator = tx.role >= Role.evaluator.rank()
 
     only_own_name = names.all_changes(before.names, (member_id, _, _) => member_id == tx.user_id)
@@ -160,6 +176,16 @@ pub State is saved_state.Stored {
       rules.only_written_answers_go(before, after),
     )
     proved require kept_picks
+
+    entered_by_evaluator = entries.all_changes(before.entries, (_, _, _) => is_evaluator)
+    kept_entered = tx.keeps_rule("only an evaluator makes or undoes an entry", entered_by_evaluator)
+    proved require kept_entered
+
+    kept_signed = tx.keeps_rule(
+      "an entry says who made it and when, and is never edited",
+      rules.entries_stay_as_made(before, after, tx.user_id, tx.now),
+    )
+    proved require kept_signed
   }
 
   // These run after every change too, and on all the saved rows when a new release starts.
@@ -169,6 +195,11 @@ pub State is saved_state.Stored {
       rules.new_answers_fit(before, after, private_rows.read_as(museum)),
     )
     proved require kept_fitting
+
+    checks.guard_rule(
+      "an entry has a survey, and any visit it names",
+      rules.entries_fit(before, after),
+    )
 
     checks.guard_rule("a visit fits its survey", rules.new_visits_fit(before, after))
     proved require if rules.visits_fit(before) and checks.have_passed() { rules.visits_fit(after) }

@@ -24,6 +24,10 @@ fn sample_visit(first: Size, answered: Size = 0, time_left: Duration = 60s) -> V
   }
 }
 
+fn sample_entry(cover: Cover = :visit(0)) -> Entry {
+  Entry { cover, reason: "A test", author_id: "me", made: Moment.epoch() }
+}
+
 // In the open survey, visit 0 has expired, and visit 1 has answered question 1 and is showing 2.
 fn sample_state(format: Format = :written) -> State {
   var sample = State {}
@@ -33,6 +37,7 @@ fn sample_state(format: Format = :written) -> State {
   sample.visits.insert(("open", 1), sample_visit(1, answered: 1, time_left: 1s))
   given: Answer = if format is :written { :wrote("Mammoths") } else { :picked(0) }
   sample.answers.insert(("open", 1, 1), sealed(given))
+  sample.entries.insert(("open", "old"), sample_entry())
   sample
 }
 
@@ -143,6 +148,39 @@ test "only a written answer is removed" {
   format = each(Format.choice("Yes\nNo"), Format.scale(ScaleEnds {}))
   expect broken_rule(Role.admin, format, db => db.answers.remove(("open", 1, 1)))
     .contains("only a written answer")
+}
+
+test "only an evaluator makes or undoes an entry" {
+  (role, rule) =
+    each((Role.evaluator, ""), (Role.curator, "only an evaluator makes or undoes an entry"))
+  expect broken_rule(role, db => db.entries.put(("open", "new"), sample_entry())) == rule
+  expect broken_rule(role, db => db.entries.remove(("open", "old"))) == rule
+}
+
+test "an entry says who made it and when, and is never edited" {
+  (id, entry) = each(
+    ("new", Entry { ..sample_entry(), author_id: "eve" }),
+    ("new", Entry { ..sample_entry(), made: Moment.epoch() + 1ms }),
+    ("old", sample_entry(:visit(1))),
+  )
+
+  expect broken_rule(Role.admin, db => db.entries.put(("open", id), entry)).contains("never edited")
+}
+
+test "an entry has a survey, and any visit it names" {
+  ahead = sample_entry(:stretch(Stretch { from: Moment.epoch(), to: Moment.epoch() + 1m }))
+  expect broken_rule(Role.admin, db => db.entries.put(("draft", "new"), ahead)) == ""
+  (survey, entry) =
+    each(("gone", ahead), ("draft", sample_entry()), ("open", sample_entry(:visit(2))))
+  expect broken_rule(Role.admin, db => db.entries.put((survey, "new"), entry))
+    .contains("has a survey")
+
+  var before = sample_state(), tx = saved_state.fake_tx("me", Moment.epoch(), Role.admin.rank())
+  before.entries.insert(("draft", "old"), ahead)
+  var after = copy before
+  after.surveys.remove("draft")
+  saved_state.run_rules(before, after, edit tx)
+  expect tx.broken_rule is some(rule) and "{rule.text()}".contains("has a survey")
 }
 
 test "an answer fits its question" {

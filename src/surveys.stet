@@ -102,4 +102,5 @@ export mutation delete(evaluator: Staff, edit db: State, seen: Seen<ShownSurvey>
   id = seen.value.id
   seen.check_unchanged(shown(db, id, access.draft(db, evaluator, id)))
   db.surveys.remove(id)
+  _ = db.entries.remove_range(:under(id))
 }

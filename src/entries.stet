@@ -1,0 +1,57 @@
+// Setting visits aside, and undoing that. The visits themselves are never touched.
+import calls
+import server/backend { Staff, Tx, User }
+import ../share/set_aside { Cover, Reason }
+import ./access
+import ./account
+import ./state { Entry, State }
+
+// `visits` is how many it covers, whether or not other entries cover them too.
+pub data ListedEntry {
+  key id: Text,
+  cover: Cover,
+  reason: Text,
+  author: Text,
+  made: Moment,
+  visits: Int,
+}
+
+// The newest comes first.
+export query list(user: User, db: State, survey_id: Text) -> List<ListedEntry> {
+  access.entries(db, user, survey_id).reversed().map(((key, entry)) => ListedEntry {
+    id: key.1,
+    cover: entry.cover,
+    reason: entry.reason,
+    author: account.name_of(db, entry.author_id),
+    made: entry.made,
+    visits: match entry.cover {
+      :visit(_) => 1
+      :stretch(stretch) => db.visits_begun_in(survey_id, stretch).count()
+    },
+  })
+}
+
+// Returns the new entry's id.
+export mutation add(
+  evaluator: Staff,
+  edit db: State,
+  edit tx: Tx,
+  survey_id: Text,
+  cover: Cover,
+  reason: Reason,
+) -> Text {
+  _ = access.survey_to_run(db, evaluator, survey_id)
+  if cover is :visit(number) and not db.visits.has((survey_id, number)) {
+    fail calls.invalid("This survey has no such visit.")
+  }
+
+  id = tx.new_id()
+  db.entries.insert((survey_id, id), Entry { cover, reason, author_id: tx.user_id, made: tx.now })
+  id
+}
+
+// An entry is never edited, so its id says just what the evaluator saw.
+export mutation undo(evaluator: Staff, edit db: State, survey_id: Text, id: Text) {
+  _ = access.survey_to_run(db, evaluator, survey_id)
+  db.entries.remove((survey_id, id))
+}
