@@ -1,4 +1,5 @@
-// A stretch of time, which staff pick visits by. A form shows the message that follows each `where`.
+// A stretch of time, which staff pick visits by. A form shows the message that follows each
+// `where`.
 
 // Until 1972, some zones weren't a whole number of minutes from UTC, so any earlier time will do.
 pub type Minute = Moment
@@ -7,3 +8,29 @@ pub type Minute = Moment
 const start_of_1973 = 94_694_400
 
 pub data Stretch { from: Minute, to: Minute } where from < to, "To must be later than From."
+
+pub fn Stretch.has(self, moment: Moment) -> Bool { @from <= moment < @to }
+
+// The same times, in stretches that don't overlap.
+pub fn without_overlaps(stretches: [Stretch]) -> List<Stretch> {
+  var apart = List<Stretch>()
+  for stretch in stretches.sorted_by(it => it.from) {
+    from = max(stretch.from, apart.last()?.to else stretch.from)
+    if from < stretch.to { apart.push(Stretch { from, to: stretch.to }) }
+  }
+
+  apart
+}
+
+test "each time that any stretch had is in exactly one afterwards" (spans: List<(u8, u8)>) {
+  midnight = Moment.epoch()
+  stretches = spans.map(((start, length)) => Stretch {
+    from: midnight + 1m * start,
+    to: midnight + 1m * (Int(start) + length % 32 + 1),
+  })
+
+  apart = without_overlaps(stretches)
+  for moment in List.filled_by(300, index => midnight + 1m * index) {
+    expect apart.count(it => it.has(moment)) == Int(stretches.any(it => it.has(moment)))
+  }
+}

@@ -50,6 +50,7 @@ fieldset[name=code] { display: contents }
 .add-question { align-self: start; justify-self: start }
 .report { display: grid; grid-template-columns: minmax(0, 1fr); gap: 2.5rem }
 .report > section { display: grid; grid-template-columns: minmax(0, 1fr); gap: 1rem; break-inside: avoid }
+.report > .set-aside { --gap: .4rem; margin-bottom: -1.5rem }
 .report hgroup p { max-width: 46rem }
 .report > section > hgroup, .question h2, .survey-card h2 { margin: 0 }
 @media (width < 40rem) { .brand { font-size: .95rem; line-height: 1.1 } }

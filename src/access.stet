@@ -6,9 +6,8 @@ import calls
 import server/backend { Staff, User }
 import server/private_rows { Private }
 import ../share/stretch { Stretch }
-import ../share/tally { Tally }
 import ../share/wording { Answer }
-import ./counting
+import ./counting { Results }
 import ./state { Entry, EntryKey, museum, State, Survey, VisitKey }
 import ./visit { Visit }
 
@@ -42,7 +41,7 @@ pub fn entries(db: State, _reader: User, survey_id: Str) -> List<(EntryKey, Entr
 }
 
 // Gives none if the survey hasn't had a visitor.
-pub fn tally(db: State, _reader: User, survey_id: Str) -> Tally? { counting.tally(db, survey_id) }
+pub fn results(db: State, _reader: User, survey_id: Str) -> Results? { counting.results(db, survey_id) }
 
 pub fn survey_to_run(db: State, evaluator: Staff, id: Str) -> Survey {
   survey(db, User.of_staff(evaluator), id)

@@ -1,25 +1,41 @@
-// Counts a survey's saved visits from an index, without reading each one.
+// Counts a survey's saved visits from an index, and reads only those that are set aside.
 import ../share/tally { Group, grouping_changes_nothing, same_visits, Tally, visits_where }
 import ../share/trail { QuestionCount, Trail }
+import ./covering { is_set_aside }
 import ./rules
 import ./state { State, VisitKey }
 import ./visit { Visit }
 
-pub fn tally(db: State, survey_id: Str) -> Tally? {
-  claim if is_countable(db) { is_tally_of(result, db, survey_id) }
+// Each visit is in the tally, or is `underway` because it's still going, or is `set_aside`.
+pub data Results { tally: Tally, underway: Int, set_aside: Int }
+
+pub fn results(db: State, survey_id: Str) -> Results? {
+  claim if is_countable(db) { are_results_of(result, db, survey_id) }
 
   size = (try db.visits.get((survey_id, 0))).trail.size
-  groups = groups_of(db, survey_id, size)
-  counted = Tally.of(size, groups)
+  aside = covering.set_aside(db, survey_id)
+  groups = groups_of(db, survey_id, size, endings_of(aside))
+  tally = Tally.of(size, groups)
   proof if is_countable(db) {
-    grouping_changes_nothing(counted, size, groups, ended_visits(db, survey_id))
+    grouping_changes_nothing(tally, size, groups, ended_visits(db, survey_id))
   }
 
-  counted
+  underway = visit_count(db, survey_id) - tally.visits - aside.size
+  Results { tally, underway, set_aside: aside.size }
 }
 
-// Whether they're over or not.
-pub fn visit_count(db: State, survey_id: Str) -> Int {
+// How many of these visits are over, by their trails.
+fn endings_of(visits: Map<Int, Visit>) -> Map<Trail, Int> {
+  var counts = Map<Trail, Int>()
+  for _, visit in visits {
+    if visit.progress is :over { counts.get_or_insert(visit.trail, 0) += 1 }
+  }
+
+  counts
+}
+
+// Whether or not they're over, or set aside.
+fn visit_count(db: State, survey_id: Str) -> Int {
   claim if is_countable(db) {
     result == db.visits.entries().count(((key, _)) => key.0 == survey_id)
   }
@@ -34,7 +50,12 @@ pub fn visit_count(db: State, survey_id: Str) -> Int {
   walk.count()
 }
 
-fn groups_of(db: State, survey_id: Str, size: QuestionCount) -> List<Group> {
+fn groups_of(
+  db: State,
+  survey_id: Str,
+  size: QuestionCount,
+  left_out: Map<Trail, Int>,
+) -> List<Group> {
   spec applies = is_countable(db) and db.surveys.row(survey_id)?.questions.size == size
   claim if applies { same_visits(result, ended_visits(db, survey_id)) }
 
@@ -48,7 +69,7 @@ fn groups_of(db: State, survey_id: Str, size: QuestionCount) -> List<Group> {
       }
 
       trail = Trail { size, first, answered }
-      visits = count_ended_with(db, survey_id, trail)
+      visits = count_ended_with(db, survey_id, trail) - (left_out.get(trail) else 0)
       if visits > 0 { groups.push(Group { trail, visits }) }
     }
   }
@@ -91,17 +112,33 @@ pub spec fn is_countable(db: State) -> Bool {
   rules.visits_fit(db) and db.visits.entries().size <= 1 << 48
 }
 
-// A survey has a tally once it has had a visitor, and that's of just the visits that are over.
+pub spec fn are_results_of(results: Results?, db: State, survey_id: Str) -> Bool {
+  is_tally_of(results?.tally, db, survey_id)
+    and if results is some(found) {
+      found.set_aside == set_aside_count(db, survey_id)
+        and found.underway == db.visits.entries().count(((key, visit)) => {
+          key.0 == survey_id and visit.progress is :underway(_) and not is_set_aside(db, key, visit)
+        })
+    }
+}
+
+pub spec fn set_aside_count(db: State, survey_id: Str) -> Int {
+  db.visits.entries().count(((key, visit)) => key.0 == survey_id and is_set_aside(db, key, visit))
+}
+
+// A survey has a tally once it has had a visitor, even one who is set aside.
 pub spec fn is_tally_of(tally: Tally?, db: State, survey_id: Str) -> Bool {
   found = tally else return db.visits.entries().all(((key, _)) => key.0 != survey_id)
   db.surveys.row(survey_id) is some(survey)
     and found.describes(survey.questions.size, ended_visits(db, survey_id))
 }
 
-// Each of a survey's visits that's over, as a group of one.
+// Each of a survey's visits that's over and isn't set aside, as a group of one.
 spec fn ended_visits(db: State, survey_id: Str) -> [Group] {
   db.visits.entries()
-    .filter(((key, visit)) => key.0 == survey_id and visit.progress is :over)
+    .filter(((key, visit)) => {
+      key.0 == survey_id and visit.progress is :over and not is_set_aside(db, key, visit)
+    })
     .map(((_, visit)) => Group { trail: visit.trail, visits: 1 })
 }
 

@@ -4,7 +4,7 @@ import ./account { signed_in }
 import ./answers
 import ./gallery { arrive, opened }
 import ./main { play }
-import ./results { Results }
+import ./results
 import ./surveys { open_now }
 
 with scenarios
@@ -94,7 +94,7 @@ fn expect_model_agrees(steps: [Step]) {
 
 fn expect_figures_of(visits: [ModelVisit], curator: TestClient, id: Str) {
   over = visits.filter(visit => not visit.is_going())
-  Results { tally, underway } =
+  Results { tally, underway, set_aside: _ } =
     curator.send(Server.results.of_survey(id)) else panic("it has had a visitor")
   expect (tally.visits, underway) == (over.size, visits.size - over.size)
   expect tally.finished == over.count(visit => visit.picks.size == 3)

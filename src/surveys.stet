@@ -6,7 +6,7 @@ import ../share/tally { Tally }
 import ../share/wording { min_questions, Question }
 import ./access
 import ./account
-import ./counting { is_countable, is_tally_of }
+import ./counting { is_countable, is_tally_of, set_aside_count }
 import ./state { Stage, State, Survey }
 
 pub data ListedSurvey {
@@ -16,20 +16,27 @@ pub data ListedSurvey {
   stage: Stage,
   question_count: Int,
   tally: Tally?,
+  set_aside: Int,
 }
 
 export query list(user: User, db: State) -> List<ListedSurvey> {
   claim if is_countable(db) {
-    succeeds and every listed in result { is_tally_of(listed.tally, db, listed.id) }
+    succeeds and every listed in result {
+      is_tally_of(listed.tally, db, listed.id) and listed.set_aside == set_aside_count(db, listed.id)
+    }
   }
 
-  access.surveys(db, user).map(((id, survey)) => ListedSurvey {
-    id,
-    title: survey.details.title,
-    author: account.name_of(db, survey.author_id),
-    stage: db.stage_of(id),
-    question_count: survey.questions.size,
-    tally: access.tally(db, user, id),
+  access.surveys(db, user).map(((id, survey)) => {
+    results = access.results(db, user, id)
+    ListedSurvey {
+      id,
+      title: survey.details.title,
+      author: account.name_of(db, survey.author_id),
+      stage: db.stage_of(id),
+      question_count: survey.questions.size,
+      tally: results?.tally,
+      set_aside: results?.set_aside else 0,
+    }
   })
 }
 

@@ -8,6 +8,7 @@ import ../../src/results
 import ../../src/surveys
 import ./charts { ChartColumn, percent, share }
 import ./question_list { Letter }
+import ./set_aside_note { SetAsideNote, visits_so_far }
 import ./survey_frame { start_draft, SurveyFrame }
 import ./walk_aways_screen { NoVisitors }
 
@@ -17,10 +18,12 @@ view ShorterScreen(id: Text) at "/surveys/{id}/shorter" in SurveyFrame {
   live is_evaluator = await Server.account.is_evaluator()
 
   if @found is some(found) and found.tally.size() == @survey.questions.size {
+    <SetAsideNote survey_id={id} count={found.set_aside}/>
     <ByLength tally={found.tally}/>
     <Chooser
       questions={@survey.questions}
       tally={found.tally}
+      set_aside={found.set_aside}
       may_draft={@is_evaluator}
       on.draft={await start_draft(id, value)}
     />
@@ -51,7 +54,7 @@ pub view ByLength(tally: Tally) {
 }
 
 // It begins with every question but those that the diagnosis blames.
-pub view Chooser(questions: [Question], tally: Tally, may_draft: Bool, on.draft: List<Question>) {
+pub view Chooser(questions: [Question], tally: Tally, may_draft: Bool, set_aside: Int = 0, on.draft: List<Question>) {
   var is_kept = List.filled_by(tally.size(), index => not is_blamed(tally, index))
   live kept = List.filled_by(@is_kept.size, index => Size(index)).filter(index => @is_kept[index])
 
@@ -77,7 +80,7 @@ pub view Chooser(questions: [Question], tally: Tally, may_draft: Bool, on.draft:
         }
       </div>
       <div class="card stack">
-        <div class="estimate" role="status"><Estimate tally={tally} kept={@kept}/></div>
+        <div class="estimate" role="status"><Estimate tally={tally} kept={@kept} set_aside={set_aside}/></div>
         if may_draft and min_questions <= @kept.size < questions.size {
           <button on.click={await on.draft(@kept.map(index => questions[index]))}>
             "Start a draft with these {@kept.size}"
@@ -92,7 +95,7 @@ fn is_blamed(tally: Tally, question: Size) -> Bool {
   (diagnose(tally) else []).any(finding => finding.cause == :question(question))
 }
 
-view Estimate(tally: Tally, kept: [Size]) {
+view Estimate(tally: Tally, kept: [Size], set_aside: Int) {
   today = percent(share(tally.finished, tally.visits))
 
   if kept.is_empty() {
@@ -109,7 +112,7 @@ view Estimate(tally: Tally, kept: [Size]) {
       "This is an estimate, from how much each question and each position puts people off."
     </small>
   } else if tally.visits < min_visits {
-    <p>"An estimate needs at least {min_visits} visits. There have been {tally.visits}."</p>
+    <p>"An estimate needs at least {min_visits} visits. {visits_so_far(tally.visits, set_aside)}"</p>
   } else {
     <p>"Nobody has got that far, so there's nothing to estimate from."</p>
   }

@@ -6,6 +6,7 @@ import ../../src/account
 import ../../src/surveys { ListedSurvey }
 import ./charts { Bar, share }
 import ./layout { Field, Shell }
+import ./set_aside_note { set_aside_text }
 import ./survey_frame { StageBadge }
 import ./verdict { headline }
 
@@ -62,6 +63,9 @@ view SurveyCard(survey: ListedSurvey) {
         <small class="muted">
           "{tally.finished.with_commas()} of {tally.visits.with_commas()} finished"
         </small>
+        if survey.set_aside > 0 {
+          <small class="muted set-aside">{set_aside_text(survey.set_aside)}</small>
+        }
       } else {
         <small class="muted">"No visitors yet"</small>
       }

@@ -4,6 +4,7 @@ import ../../share/diagnosis { diagnose, Finding, later_rate, min_visits, unblam
 import ../../share/tally { Rate, Tally }
 import ../../share/wording { letter, Question }
 import ./charts { ordinal, percent }
+import ./set_aside_note { visits_so_far }
 
 pub fn headline(tally: Tally) -> Text {
   findings = diagnose(tally) else return "Too early to say"
@@ -30,7 +31,7 @@ pub fn headline(tally: Tally) -> Text {
   }
 }
 
-pub view Verdict(questions: [Question], tally: Tally) {
+pub view Verdict(questions: [Question], tally: Tally, set_aside: Int) {
   live findings = diagnose(tally)
 
   <div class="verdict">
@@ -38,7 +39,7 @@ pub view Verdict(questions: [Question], tally: Tally) {
     <h2>{headline(tally)}</h2>
     if @findings is not some(findings) {
       <p>
-        "It takes at least {min_visits} visits to tell a pattern from luck. There have been {tally.visits}."
+        "It takes at least {min_visits} visits to tell a pattern from luck. {visits_so_far(tally.visits, set_aside)}"
       </p>
       <progress aria-label="Visits so far" value={tally.visits} max={min_visits}></progress>
     } else if findings.is_empty() {

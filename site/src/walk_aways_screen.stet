@@ -5,6 +5,7 @@ import ../../share/wording { Question }
 import ../../src/results
 import ../../src/surveys
 import ./rate_views { PositionRates, QuestionRates, RateGrid, Totals }
+import ./set_aside_note { SetAsideNote }
 import ./survey_frame { SurveyFrame }
 import ./verdict { Verdict }
 
@@ -13,14 +14,15 @@ view WalkAwaysScreen(id: Text) at "/surveys/{id}" in SurveyFrame {
   live found = await Server.results.of_survey(id)
 
   if @found is some(found) and found.tally.size() == @survey.questions.size {
-    <WalkAways questions={@survey.questions} tally={found.tally} underway={found.underway}/>
+    <SetAsideNote survey_id={id} count={found.set_aside}/>
+    <WalkAways questions={@survey.questions} tally={found.tally} underway={found.underway} set_aside={found.set_aside}/>
   } else {
     <NoVisitors/>
   }
 }
 
-pub view WalkAways(questions: [Question], tally: Tally, underway: Int) {
-  <Verdict questions={questions} tally={tally}/>
+pub view WalkAways(questions: [Question], tally: Tally, underway: Int, set_aside: Int = 0) {
+  <Verdict questions={questions} tally={tally} set_aside={set_aside}/>
   <Totals tally={tally} underway={underway}/>
   <QuestionRates questions={questions} tally={tally}/>
   <PositionRates tally={tally}/>
