@@ -8,6 +8,7 @@ import server/private_rows { Private }
 import ../share/stretch { Stretch }
 import ../share/wording { Answer }
 import ./counting { Results }
+import ./covering
 import ./state { Entry, EntryKey, museum, State, Survey, VisitKey }
 import ./visit { Visit }
 
@@ -35,13 +36,20 @@ pub fn visit_numbers(db: State, _reader: User, survey_id: Str, within: Stretch?)
   db.visits_begun_in(survey_id, stretch).map(row => row.key().1).sorted().reversed()
 }
 
+// Those of its `visits` that are set aside.
+pub fn set_aside(db: State, _reader: User, survey_id: Str) -> Map<Int, Visit> {
+  covering.set_aside(db, survey_id)
+}
+
 // The oldest comes first.
 pub fn entries(db: State, _reader: User, survey_id: Str) -> List<(EntryKey, Entry)> {
   db.entries.all().under(survey_id).to_list()
 }
 
 // Gives none if the survey hasn't had a visitor.
-pub fn results(db: State, _reader: User, survey_id: Str) -> Results? { counting.results(db, survey_id) }
+pub fn results(db: State, _reader: User, survey_id: Str) -> Results? {
+  counting.results(db, survey_id)
+}
 
 pub fn survey_to_run(db: State, evaluator: Staff, id: Str) -> Survey {
   survey(db, User.of_staff(evaluator), id)

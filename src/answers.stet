@@ -7,13 +7,16 @@ import ../share/wording { Question }
 import ./access
 import ./state { State }
 
-// `picks` has how many chose each of the question's options.
+// `picks` has how many chose each of the question's options. Visits that are set aside are left
+// out.
 pub data Summary { question: Question, answer_count: Int, picks: List<Int> }
 
 export query summaries(user: User, db: State, survey_id: Text) -> List<Summary> {
   questions = access.survey(db, user, survey_id).questions
+  aside = access.set_aside(db, user, survey_id)
   List.filled_by(questions.size, index => {
-    given = access.answers(db, user, survey_id, index)
+    var given = access.answers(db, user, survey_id, index)
+    given.retain((number, _) => not aside.has(number))
     var picks = List.filled(questions[index].wording.format.options().size, 0)
     for _, answer in given {
       if answer is :picked(option) { picks[option] += 1 }
@@ -24,7 +27,7 @@ export query summaries(user: User, db: State, survey_id: Text) -> List<Summary> 
 }
 
 // `visit` is the number of the visit, which `began` at that time.
-pub data WrittenAnswer { visit: Int, text: Text, began: Moment }
+pub data WrittenAnswer { visit: Int, text: Text, began: Moment, is_set_aside: Bool }
 
 // The newest comes first.
 export query written(
@@ -33,13 +36,16 @@ export query written(
   survey_id: Text,
   question: Int,
   query: Query,
+  with_set_aside: Bool = false,
 ) -> ServerPage<WrittenAnswer> {
-  words = query.search_words()
+  (words, aside) = (query.search_words(), access.set_aside(db, user, survey_id))
   var found = List<WrittenAnswer>()
   for number, answer in access.answers(db, user, survey_id, question) {
+    is_set_aside = aside.has(number)
+    if is_set_aside and not with_set_aside { continue }
     if answer is :wrote(text) and words.all(word => text_search.contains(text, word)) {
       visit = db.visits.get((survey_id, number)) else panic("an answer's visit is never removed")
-      found.push(WrittenAnswer { visit: number, text, began: visit.began })
+      found.push(WrittenAnswer { visit: number, text, began: visit.began, is_set_aside })
     }
   }
 

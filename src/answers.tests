@@ -1,12 +1,15 @@
 import test_tabs { css }
-import server/scenarios { TestClient, anonymous, becomes_true }
-import ../share/wording { Answer, Comment }
+import server/scenarios { TestClient, anonymous, becomes_true, wait }
+import ../share/wording { Answer, Comment, Wording }
 import ./account { signed_in }
+import ./entries { set_visit_aside }
 import ./gallery { arrive }
 import ./kiosk { opened_with_each_kind }
 import ./main { play }
 import ./people { invited }
+import ./questions { drafted, yes_or_no }
 import ./results
+import ./surveys { open_now }
 
 with scenarios, test_tabs
 
@@ -63,5 +66,62 @@ test "only an evaluator removes an answer, and that leaves the rates alone" {
     tab.click(css("dialog button", text: "Remove"))
     expect tab.texts(css(".comment")) == ["=Tusks"]
     expect eve.send(Server.results.of_survey(id)) == rates
+  })
+}
+
+test "a written answer that's set aside is hidden until asked for, and stays removed" {
+  play(() => {
+    admin = signed_in("admin")
+    id = drafted(admin, [])
+    for asked in [Wording { prompt: "A", format: :written }, yes_or_no("B")] {
+      admin.send(Server.questions.add(id, asked))
+    }
+
+    open_now(admin, id)
+    visit_saying(id, [:wrote("Lovely"), :picked(0)])
+    visit_saying(id, [:picked(1), :wrote("rude word")])
+    visit_saying(id, [:wrote("Too dark"), :picked(0)])
+    tab = admin.open_tab("/surveys/{id}/answers")
+    entry = set_visit_aside(admin, id, 2)
+    expect becomes_true(5s, () => tab.texts(css(".comment")) == ["Too dark", "Lovely"])
+    expect tab.attribute(css(".set-aside a", text: "1 visit set aside"), "href")
+      == "/surveys/{id}/visits"
+    tab.type("Search these answers", "rude")
+    expect becomes_true(5s, () => tab.texts(css(".comment")) == [])
+    expect tab.texts(css(".question small, .count")) == ["2 answers", "2 answers", "2", "0"]
+
+    tab.click("Show those set aside")
+    expect tab.texts(css("tbody :is(.badge, .comment)")) == ["Set aside", "rude word"]
+    expect tab.texts(css(".question small, .count")) == ["2 answers", "2 answers", "2", "0"]
+    tab.click("Remove rude word")
+    tab.click(css("dialog button", text: "Remove"))
+    tab.type("Search these answers", "")
+    wait(5s)
+    expect tab.texts(css("tbody :is(.badge, .comment)")) == ["Too dark", "Lovely"]
+
+    admin.send(Server.entries.undo(id, entry))
+    wait(5s)
+    expect tab.texts(css(".question small, .count")) == ["2 answers", "3 answers", "2", "1"]
+    expect tab.texts(css(".comment")) == ["Too dark", "Lovely"]
+    expect not tab.has_text(css("main"), "set aside")
+    tab.visit("/")
+    expect tab.is_visible("3 of 3 finished")
+  })
+}
+
+test "when every answer is set aside, they can still be read and downloaded" {
+  play(() => {
+    admin = signed_in("admin")
+    id = opened_with_each_kind(admin)
+    tab = admin.open_tab("/surveys/{id}/answers")
+    expect tab.is_visible("No answers yet")
+    visit_saying(id, [:wrote("The café"), :picked(1), :picked(4)])
+    _ = set_visit_aside(admin, id, 1)
+    expect becomes_true(5s, () => tab.is_visible("1 visit set aside"))
+    expect not tab.is_visible("No answers yet") and tab.is_visible("Download CSV")
+    expect tab.is_visible("No answers to this question count.")
+    expect tab.texts(css(".question small")) == ["0 answers", "0 answers", "0 answers"]
+    tab.click("Show those set aside")
+    expect tab.texts(css(".comment")) == ["The café"]
   })
 }

@@ -1,7 +1,7 @@
 // Finds the visits that are set aside. Nothing is saved about that but the entries, so undoing one
 // leaves no trace, and one that's made ahead covers each visit as it begins.
 import ../share/stretch { Stretch, without_overlaps }
-import ./state { State, VisitKey }
+import ./state { Entry, EntryKey, State, VisitKey }
 import ./visit { Visit }
 
 // By their numbers. It reads no other visits, and reads those in overlapping stretches only once.
@@ -21,6 +21,18 @@ pub fn set_aside(db: State, survey_id: Str) -> Map<Int, Visit> {
   }
 
   found
+}
+
+// Why a visit is set aside, in the order of its survey's entries.
+pub fn reasons(entries: [(EntryKey, Entry)], number: Int, visit: Visit) -> List<Text> {
+  entries.filter_map(((_, entry)) => {
+    is_covered = match entry.cover {
+      :visit(covered) => covered == number
+      :stretch(stretch) => stretch.has(visit.began)
+    }
+
+    if is_covered { some(Text(entry.reason)) } else { none }
+  })
 }
 
 // ## What the claims mean

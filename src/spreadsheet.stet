@@ -6,6 +6,7 @@ import server/http
 import server/sheets
 import ../share/wording { Answer, Format, letter }
 import ./access
+import ./covering
 import ./state { database, State }
 import ./visit { Visit }
 
@@ -25,14 +26,17 @@ fn sheet_of(db: State, user: User, survey_id: Str) -> csv.Writer {
     sheet.write_cell("{letter(index)}: {question.wording.prompt}")
   }
 
+  sheet.write_cell("Set aside")
   sheet.end_row()
 
+  entries = access.entries(db, user, survey_id)
   for number, visit in access.visits(db, user, survey_id) {
     for cell in trail_cells(number, visit) { sheet.write_cell(cell) }
     for index, question in questions {
       sheet.write_cell(answer_cell(question.wording.format, answers[index].get(number)))
     }
 
+    sheet.write_cell(covering.reasons(entries, number, visit).join("; "))
     sheet.end_row()
   }
 

@@ -1,9 +1,11 @@
 import server/scenarios { anonymous }
 import ./account { signed_in }
 import ./answers { after_four_visits }
+import ./entries { set_stretch_aside, set_visit_aside }
 import ./gallery { arrive }
 import ./main { play }
 import ./people { invited }
+import ./visits { the_morning }
 
 test "a curator downloads a row for each visit, and a visitor can't" with scenarios {
   play(() => {
@@ -14,15 +16,31 @@ test "a curator downloads a row for each visit, and a visitor can't" with scenar
 
     // The time is left out. The ' keeps a spreadsheet from running an answer as a formula.
     expect rows.map(row => "{row[0]}|{row[2..].join("|")}") == [
-      "Visit|First question|Answered|Outcome|Left at|A: Why?|B: Who with?|C: How clear?",
-      "1|A|3|finished||The café|Family|5",
-      "2|B|2|walked away|A||Family|2",
-      "3|C|3|finished||'=Tusks|Alone|5",
-      "4|A|0|walked away|A|||",
-      "5|B|0|answering||||",
+      "Visit|First question|Answered|Outcome|Left at|A: Why?|B: Who with?|C: How clear?|Set aside",
+      "1|A|3|finished||The café|Family|5|",
+      "2|B|2|walked away|A||Family|2|",
+      "3|C|3|finished||'=Tusks|Alone|5|",
+      "4|A|0|walked away|A||||",
+      "5|B|0|answering|||||",
     ]
     expect rows[1][1].starts_with("2027-03-01T09:")
     expect anonymous().get("/surveys/{id}/visits.csv").status() == 401
     expect curator.get("/surveys/unknown/visits.csv").status() == 404
+  })
+}
+
+test "the spreadsheet keeps the visits that are set aside, and ends with why" with scenarios {
+  play(() => {
+    admin = signed_in("admin")
+    id = the_morning(admin)
+    before = csv.rows(admin.get("/surveys/{id}/visits.csv").body, ',')
+    _ = set_stretch_aside(admin, id, "10:00", "10:30", "School party")
+    _ = set_stretch_aside(admin, id, "10:15", "11:00", "Outage")
+    _ = set_visit_aside(admin, id, 2, "=Me, \"testing\"")
+    rows = csv.rows(admin.get("/surveys/{id}/visits.csv").body, ',')
+    expect rows.size == 1 + 90
+    expect rows.map(row => row[..11].join("|")) == before.map(row => row[..11].join("|"))
+    expect [1, 2, 60, 61, 75, 76].map(number => rows[number][11..].join("|"))
+      == ["", "'=Me, \"testing\"", "", "School party", "School party", "School party; Outage"]
   })
 }

@@ -3,8 +3,10 @@ import icons { Icon }
 import ../../share/wording { Format }
 import ../../src/account
 import ../../src/answers { Summary }
+import ../../src/results
 import ./charts { Bar, share }
 import ./question_list { Letter }
+import ./set_aside_note { SetAsideNote }
 import ./survey_frame { SurveyFrame }
 import ./walk_aways_screen { NoVisitors }
 import ./written_answers { WrittenAnswers }
@@ -12,11 +14,14 @@ import ./written_answers { WrittenAnswers }
 view AnswersScreen(id: Text) at "/surveys/{id}/answers" in SurveyFrame {
   live summaries = await Server.answers.summaries(id)
   live is_evaluator = await Server.account.is_evaluator()
+  live found = await Server.results.of_survey(id)
+  live set_aside = @found?.set_aside else 0
 
-  if @summaries.all(summary => summary.answer_count == 0) {
+  if @set_aside == 0 and @summaries.all(summary => summary.answer_count == 0) {
     <NoVisitors heading="No answers yet"/>
     return
   }
+  <SetAsideNote survey_id={id} count={@set_aside}/>
   <div class="row">
     <p class="muted">"These include the answers of visitors who walked away later."</p>
     <a class="button end" href="/surveys/{id}/visits.csv" download>
@@ -30,7 +35,7 @@ view AnswersScreen(id: Text) at "/surveys/{id}/answers" in SurveyFrame {
       <article class="card stack" class.written={is_written}>
         <Heading index={index} summary={summary}/>
         if is_written {
-          <WrittenAnswers survey_id={id} question={index} may_remove={@is_evaluator}/>
+          <WrittenAnswers survey_id={id} question={index} may_remove={@is_evaluator} has_set_aside={@set_aside > 0}/>
         } else {
           <Picks summary={summary}/>
         }

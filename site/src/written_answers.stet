@@ -7,7 +7,7 @@ import extra/data_table { Query }
 import widgets/dialog
 import ../../src/answers { WrittenAnswer }
 
-data Row { visit: Int, text: Text, began: Moment }
+data Row { visit: Int, text: Text, began: Moment, is_set_aside: Bool }
 
 Row is fields.Fields
 
@@ -21,13 +21,14 @@ fn columns_for(may_remove: Bool) -> List<data_table.Column> {
   columns
 }
 
-pub view WrittenAnswers(survey_id: Text, question: Int, may_remove: Bool) {
+pub view WrittenAnswers(survey_id: Text, question: Int, may_remove: Bool, has_set_aside: Bool) {
   var query = Query { page_size: 10 }
-  live latest = Server.answers.written(survey_id, question, @query)
+  var with_set_aside = false
+  live latest = Server.answers.written(survey_id, question, @query, @with_set_aside)
   live found = calls.keep_previous(@latest)
   live columns = columns_for(may_remove)
   live table = data_table.table(
-    @found.value?.rows.map(it => Row { visit: it.visit, text: it.text, began: it.began }),
+    @found.value?.rows.map(it => Row { visit: it.visit, text: it.text, began: it.began, is_set_aside: it.is_set_aside }),
     row => "{row.visit}",
     @columns,
     @query,
@@ -48,10 +49,20 @@ pub view WrittenAnswers(survey_id: Text, question: Int, may_remove: Bool) {
   }
 
   <data_table.Search table={@table} label="Search these answers"/>
-  <data_table.Table table={@table} label="Written answers" empty="Nobody has answered this yet.">
+  if has_set_aside {
+    <label><input type="checkbox" checked={edit @with_set_aside}/> "Show those set aside"</label>
+  }
+  <data_table.Table
+    table={@table}
+    label="Written answers"
+    empty={if has_set_aside { "No answers to this question count." } else { "Nobody has answered this yet." }}
+  >
     view cell(row, field) {
       match field {
-        "text" => <span class="comment">{row.text}</span>
+        "text" => {
+          if row.is_set_aside { <span class="badge warning">"Set aside"</span> " " }
+          <span class="comment">{row.text}</span>
+        }
         "began" => <span class="muted">{locale.date_time(row.began)}</span>
         else => {
           <button class="ghost icon" aria-label="Remove {row.text}" on.click={await remove(row)}>
