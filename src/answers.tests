@@ -91,7 +91,7 @@ test "a written answer that's set aside is hidden until asked for, and stays rem
     expect tab.texts(css(".question small, .count")) == ["2 answers", "2 answers", "2", "0"]
 
     tab.click("Show those set aside")
-    expect tab.texts(css("tbody :is(.badge, .comment)")) == ["Set aside", "rude word"]
+    expect tab.texts(css("tbody :is(.badge, .comment)")) == ["rude word", "Set aside"]
     expect tab.texts(css(".question small, .count")) == ["2 answers", "2 answers", "2", "0"]
     tab.click("Remove rude word")
     tab.click(css("dialog button", text: "Remove"))

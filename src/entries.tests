@@ -1,14 +1,15 @@
-import server/scenarios { Reply, TestClient, anonymous }
+import test_tabs { BrowserTab, css }
+import server/scenarios { Reply, TestClient, anonymous, becomes_true }
 import ./account { signed_in }
-import ./gallery { opened, visit_for }
+import ./gallery { arrive, opened, say_yes, visit_for }
 import ./main { play }
 import ./people { invited }
 import ./questions { drafted }
-import ./visits { at, between, day, the_morning, wait_until }
+import ./visits { at, between, column, narrow, tab_in, the_morning, wait_until }
 import ./results
 import ./surveys
 
-with scenarios
+with scenarios, test_tabs
 
 // Each of these returns the entry's id. A visit goes by the number that staff know it by.
 pub fn set_stretch_aside(evaluator: TestClient, id: Str, from: Str, to: Str, why: Reason) -> Text {
@@ -105,5 +106,110 @@ test "a copy starts with no entries, and a deleted draft takes its own with it" 
 
     eve.send(Server.surveys.delete(calls.Seen.of(draft)))
     expect listed(eve, id) == [] and listed(eve, other) == ["Trial, by eve: 0"]
+  })
+}
+
+// ## Through the page
+
+fn entry_cells(tab: BrowserTab) -> List<Text> {
+  tab.texts(css(".entries tbody tr > :nth-child(-n + 5)"))
+}
+
+fn save_as(tab: BrowserTab, reason: Str) {
+  tab.type("Reason", reason)
+  tab.click(css("dialog button", text: "Set aside"))
+}
+
+fn type_stretch(tab: BrowserTab, from: Str, to: Str) {
+  tab.type(css("dialog [name=from]"), from)
+  tab.type(css("dialog [name=to]"), to)
+}
+
+test "an evaluator sets aside the stretch that they found and one visit, and undoes that" {
+  play(() => {
+    ((eve, _), (cy, _)) = (invited("eve", :evaluator), invited("cy"))
+    id = the_morning(eve)
+    wait_until(at("12:00"))
+    (tab, curator) = (eve.open_tab("/surveys/{id}/visits"), cy.open_tab("/surveys/{id}/visits"))
+    expect tab.is_visible("There are no entries, so every visit counts.")
+    narrow(tab, "10:00", "10:30")
+    tab.click("Set aside a stretch")
+    save_as(tab, "   ")
+    expect tab.is_visible("Enter a reason of up to 100 characters.")
+    save_as(tab, "School party")
+    tab.click("Set aside visit 89")
+    save_as(tab, "Me")
+    expect entry_cells(tab) == [
+      "Visit 89",
+      "Me",
+      "eve",
+      "Mar 2, 2027, 12:00 PM",
+      "1",
+      "Mar 2, 2027, 10:00 AM to Mar 2, 2027, 10:30 AM",
+      "School party",
+      "eve",
+      "Mar 2, 2027, 12:00 PM",
+      "30",
+    ]
+    expect column(tab, 5)[..3] == ["School party", "School party; Me", "School party"]
+    expect becomes_true(5s, () => entry_cells(curator) == entry_cells(tab))
+    for button in ["Set aside a stretch", "Set aside visit 89", "Undo Me, Visit 89"] {
+      expect tab.is_visible(button) and not curator.is_visible(button)
+    }
+
+    tab.click(css(".entries tr:last-child button"))
+    tab.click(css("dialog button", text: "Undo"))
+    expect listed(cy, id) == ["Me, by eve: 1"] and column(tab, 5)[..3] == ["", "Me", ""]
+  })
+}
+
+test "a stretch is typed and shown in the reader's time zone, and goes by when visits began" {
+  play(() => {
+    // London's clocks are an hour ahead of UTC in July.
+    (date, label, hours_ahead) =
+      each(("2028-01-10", "Jan 10, 2028", 0), ("2027-07-10", "Jul 10, 2027", 1))
+    (_, _) = (invited("eve", :evaluator), invited("cy"))
+    admin = signed_in("admin")
+    (id, other) = (opened(admin, ["A", "B"]), opened(admin, ["X", "Y"]))
+
+    // Two visits begin a second apart, on either side of each end of the stretch.
+    for clock in ["09:59:59", "10:29:59"] {
+      first = at(clock, on: date) - 1h * hours_ahead
+      turns = [first, first + 1s].map(moment => {
+        wait_until(moment)
+        arrive(id)
+      })
+
+      for index, turn in turns {
+        wait_until(first + 20s + 1s * index)
+        _ = anonymous().send(say_yes(anonymous().send(say_yes(turn)) else panic("there are two")))
+      }
+
+      if clock == "09:59:59" {
+        wait_until(first + 10m + 1s)
+        _ = visit_for(other, 2)
+      }
+    }
+
+    london = tab_in("Europe/London", "eve", "/surveys/{id}/visits")
+    london.click("Set aside a stretch")
+    type_stretch(london, "{date}T10:30", "{date}T10:00")
+    save_as(london, "Outage")
+    expect london.is_visible("To must be later than From.")
+    type_stretch(london, "{date}T10:00", "{date}T10:30")
+    save_as(london, "Outage")
+
+    paris = tab_in("Europe/Paris", "cy", "/surveys/{id}/visits")
+    expect entry_cells(london)[0] == "{label}, 10:00 AM to {label}, 10:30 AM"
+    expect entry_cells(paris)[0] == "{label}, 11:00 AM to {label}, 11:30 AM"
+    for tab in [london, paris] {
+      expect entry_cells(tab)[4] == "2" and column(tab, 5) == ["", "Outage", "Outage", ""]
+    }
+
+    narrow(paris, "11:00", "11:30", on: date)
+    expect column(paris, 1) == ["3", "2"]
+    paris.visit("/")
+    expect paris.texts(css(".outcome small"))
+      == ["1 of 1 finished", "2 of 2 finished", "2 visits set aside"]
   })
 }

@@ -22,7 +22,8 @@ pub data ListedSurvey {
 export query list(user: User, db: State) -> List<ListedSurvey> {
   claim if is_countable(db) {
     succeeds and every listed in result {
-      is_tally_of(listed.tally, db, listed.id) and listed.set_aside == set_aside_count(db, listed.id)
+      is_tally_of(listed.tally, db, listed.id)
+        and listed.set_aside == set_aside_count(db, listed.id)
     }
   }
 

@@ -3,10 +3,18 @@ import extra/data_table { Query, ServerPage }
 import server/backend { User }
 import ../share/stretch { Stretch }
 import ./access
+import ./covering
 import ./state { State }
 
-// `number` counts from 0, so staff know the visit by one more.
-pub data ListedVisit { number: Int, began: Moment, answered: Int, outcome: Text }
+// `number` counts from 0, so staff know the visit by one more. Its `reasons` for being set
+// aside have the oldest first.
+pub data ListedVisit {
+  number: Int,
+  began: Moment,
+  answered: Int,
+  outcome: Text,
+  reasons: List<Text>,
+}
 
 // The newest comes first. With a stretch, it has only the visits that began in that.
 export query list(
@@ -17,6 +25,7 @@ export query list(
   query: Query,
 ) -> ServerPage<ListedVisit> {
   page = query.page_of(access.visit_numbers(db, user, survey_id, within))
+  entries = access.entries(db, user, survey_id)
   rows = page.rows.map(number => {
     visit = db.visits.get((survey_id, number)) else panic("it was just found")
     ListedVisit {
@@ -24,6 +33,7 @@ export query list(
       began: visit.began,
       answered: visit.trail.answered,
       outcome: visit.outcome(),
+      reasons: covering.reasons(entries, number, visit),
     }
   })
 

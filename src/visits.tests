@@ -67,16 +67,17 @@ test "a curator pages through the visits, and narrows them to a stretch" {
     expect column(tab, 1) == countdown(65, 41)
 
     narrow(tab, "10:00", "10:30")
-    expect tab.is_visible("30 visits began in this stretch.")
+    expect tab.is_visible("30 visits began from Mar 2, 2027, 10:00 AM to Mar 2, 2027, 10:30 AM.")
       and column(tab, 1) == countdown(90, 66)
     tab.click("Next page")
     expect column(tab, 1) == countdown(65, 61)
     narrow(tab, "09:00", "09:01")
-    expect tab.is_visible("1 visit began in this stretch.") and column(tab, 1) == ["1"]
+    expect tab.is_visible("1 visit began from Mar 2, 2027, 9:00 AM to Mar 2, 2027, 9:01 AM.")
+      and column(tab, 1) == ["1"]
     narrow(tab, "10:30", each("10:30", "10:00"))
     expect tab.is_visible("To must be later than From.") and column(tab, 1) == ["1"]
     narrow(tab, "10:30", "11:00")
-    expect tab.is_visible("0 visits began in this stretch.")
+    expect tab.is_visible("0 visits began from Mar 2, 2027, 10:30 AM to Mar 2, 2027, 11:00 AM.")
     tab.click("Show all")
     expect column(tab, 1) == countdown(90, 66) and tab.value("From") == ""
   })

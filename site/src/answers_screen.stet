@@ -35,7 +35,12 @@ view AnswersScreen(id: Text) at "/surveys/{id}/answers" in SurveyFrame {
       <article class="card stack" class.written={is_written}>
         <Heading index={index} summary={summary}/>
         if is_written {
-          <WrittenAnswers survey_id={id} question={index} may_remove={@is_evaluator} has_set_aside={@set_aside > 0}/>
+          <WrittenAnswers
+            survey_id={id}
+            question={index}
+            may_remove={@is_evaluator}
+            has_set_aside={@set_aside > 0}
+          />
         } else {
           <Picks summary={summary}/>
         }

@@ -54,7 +54,13 @@ pub view ByLength(tally: Tally) {
 }
 
 // It begins with every question but those that the diagnosis blames.
-pub view Chooser(questions: [Question], tally: Tally, may_draft: Bool, set_aside: Int = 0, on.draft: List<Question>) {
+pub view Chooser(
+  questions: [Question],
+  tally: Tally,
+  may_draft: Bool,
+  set_aside: Int = 0,
+  on.draft: List<Question>,
+) {
   var is_kept = List.filled_by(tally.size(), index => not is_blamed(tally, index))
   live kept = List.filled_by(@is_kept.size, index => Size(index)).filter(index => @is_kept[index])
 
@@ -80,7 +86,9 @@ pub view Chooser(questions: [Question], tally: Tally, may_draft: Bool, set_aside
         }
       </div>
       <div class="card stack">
-        <div class="estimate" role="status"><Estimate tally={tally} kept={@kept} set_aside={set_aside}/></div>
+        <div class="estimate" role="status">
+          <Estimate tally={tally} kept={@kept} set_aside={set_aside}/>
+        </div>
         if may_draft and min_questions <= @kept.size < questions.size {
           <button on.click={await on.draft(@kept.map(index => questions[index]))}>
             "Start a draft with these {@kept.size}"
@@ -112,7 +120,9 @@ view Estimate(tally: Tally, kept: [Size], set_aside: Int) {
       "This is an estimate, from how much each question and each position puts people off."
     </small>
   } else if tally.visits < min_visits {
-    <p>"An estimate needs at least {min_visits} visits. {visits_so_far(tally.visits, set_aside)}"</p>
+    <p>
+      "An estimate needs at least {min_visits} visits. {visits_so_far(tally.visits, set_aside)}"
+    </p>
   } else {
     <p>"Nobody has got that far, so there's nothing to estimate from."</p>
   }

@@ -15,7 +15,12 @@ view WalkAwaysScreen(id: Text) at "/surveys/{id}" in SurveyFrame {
 
   if @found is some(found) and found.tally.size() == @survey.questions.size {
     <SetAsideNote survey_id={id} count={found.set_aside}/>
-    <WalkAways questions={@survey.questions} tally={found.tally} underway={found.underway} set_aside={found.set_aside}/>
+    <WalkAways
+      questions={@survey.questions}
+      tally={found.tally}
+      underway={found.underway}
+      set_aside={found.set_aside}
+    />
   } else {
     <NoVisitors/>
   }

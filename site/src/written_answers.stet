@@ -28,7 +28,12 @@ pub view WrittenAnswers(survey_id: Text, question: Int, may_remove: Bool, has_se
   live found = calls.keep_previous(@latest)
   live columns = columns_for(may_remove)
   live table = data_table.table(
-    @found.value?.rows.map(it => Row { visit: it.visit, text: it.text, began: it.began, is_set_aside: it.is_set_aside }),
+    @found.value?.rows.map(it => Row {
+      visit: it.visit,
+      text: it.text,
+      began: it.began,
+      is_set_aside: it.is_set_aside,
+    }),
     row => "{row.visit}",
     @columns,
     @query,
@@ -55,13 +60,19 @@ pub view WrittenAnswers(survey_id: Text, question: Int, may_remove: Bool, has_se
   <data_table.Table
     table={@table}
     label="Written answers"
-    empty={if has_set_aside { "No answers to this question count." } else { "Nobody has answered this yet." }}
+    empty={
+      if has_set_aside {
+        "No answers to this question count."
+      } else {
+        "Nobody has answered this yet."
+      }
+    }
   >
     view cell(row, field) {
       match field {
         "text" => {
-          if row.is_set_aside { <span class="badge warning">"Set aside"</span> " " }
           <span class="comment">{row.text}</span>
+          if row.is_set_aside { " " <span class="badge warning">"Set aside"</span> }
         }
         "began" => <span class="muted">{locale.date_time(row.began)}</span>
         else => {
