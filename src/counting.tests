@@ -1,11 +1,16 @@
 // The whole server, from the visitors' calls to the curators' figures, against a plain model.
+import tasks
+import extra/data_table { Query }
 import server/scenarios { TestClient, anonymous, kill, start, wait }
+import ../share/stretch { Stretch }
 import ./account { signed_in }
 import ./answers
-import ./gallery { arrive, opened }
+import ./entries { set_stretch_aside, set_visit_aside }
+import ./gallery { arrive, opened, say_yes }
 import ./main { play }
 import ./results
 import ./surveys { open_now }
+import ./visits { at, wait_until }
 
 with scenarios
 
@@ -19,12 +24,19 @@ type Step =
   | pause
   | crash
   | close_or_open
+  | set_aside(Tablet)
+  | set_minutes_aside(Minutes)
+  | undo(oldest: Bool)
+
+// They're counted from the start of the minute that the step is taken in.
+type Minutes = last | this | next | all_three
 
 type Steps = List<Step> where it.size <= 24
 
 // `shown` has the questions that the visitor has seen, and `picks` what they chose for each.
 data ModelVisit {
   ticket: Text,
+  began: Moment,
   shown: List<Int>,
   picks: List<Int> = [],
   pauses: Int = 0,
@@ -34,18 +46,26 @@ data ModelVisit {
 // A pause is 25 seconds, so the third in a row uses up a visitor's minute.
 fn ModelVisit.is_going(self) -> Bool { not @has_left and @pauses < 3 and @picks.size < 3 }
 
+data ModelEntry { id: Text, visit: Int? = none, minutes: List<Moment> = [] }
+
+fn ModelEntry.covers(self, number: Int, visit: ModelVisit) -> Bool {
+  @visit == number or @minutes.has(visit.began.round_down(1m))
+}
+
 // Takes each step on the server and in a list of visits, and compares what a curator would read.
 fn expect_model_agrees(steps: [Step]) {
   (admin, visitor, prompts) = (signed_in("admin"), anonymous(), ["A", "B", "C"])
   id = opened(admin, prompts)
   var visits = List<ModelVisit>(), latest = [0, 1], is_open = true
+  var made = List<ModelEntry>()
   for step in [Step.arrive(:door), :arrive(:hall)] + steps {
     match step {
       :arrive(tablet) => if is_open {
         (turn, first) = (arrive(id), visits.size % 3)
         expect turn.asked.prompt == prompts[first]
         latest[Int(tablet)] = visits.size
-        visits.push(ModelVisit { ticket: turn.ticket, shown: [first] })
+        began = admin.send(Server.visits.list(id, none, Query {})).rows[0].began
+        visits.push(ModelVisit { ticket: turn.ticket, began, shown: [first] })
       } else {
         expect arrive(id) fails e and e.kind is :invalid
       }
@@ -86,17 +106,43 @@ fn expect_model_agrees(steps: [Step]) {
         if is_open { admin.send(Server.surveys.close(id)) } else { open_now(admin, id) }
         is_open = not is_open
       }
+      :set_aside(tablet) => {
+        number = latest[Int(tablet)]
+        made.push(ModelEntry { id: set_visit_aside(admin, id, number + 1), visit: number })
+      }
+      :set_minutes_aside(which) => {
+        now = Clock.now().round_down(1m)
+        around: List<Moment> = [now - 1m, now, now + 1m]
+        minutes: List<Moment> = if which is :all_three { around } else { [around[Int(which)]] }
+        stretch = Stretch { from: minutes[0], to: minutes[0] + 1m * minutes.size }
+        made.push(ModelEntry {
+          id: admin.send(Server.entries.add(id, :stretch(stretch), "Why")),
+          minutes,
+        })
+      }
+      :undo(oldest) => if not made.is_empty() {
+        admin.send(Server.entries.undo(id, made.remove(if oldest { 0 } else { made.size - 1 }).id))
+      }
     }
 
-    expect_figures_of(visits, admin, id)
+    expect_figures_of(visits, made, admin, id)
   }
 }
 
-fn expect_figures_of(visits: [ModelVisit], curator: TestClient, id: Str) {
+fn expect_figures_of(all: [ModelVisit], made: [ModelEntry], curator: TestClient, id: Str) {
+  numbers = List.filled_by(all.size, number => number)
+  reason_counts = numbers.map(number => made.count(entry => entry.covers(number, all[number])))
+  listed = curator.send(Server.visits.list(id, none, Query { page_size: 100 })).rows
+  expect listed.reversed().map(visit => visit.reasons.size) == reason_counts
+  expect curator.send(Server.entries.list(id)).reversed().map(entry => entry.visits)
+    == made.map(entry => Int(numbers.count(number => entry.covers(number, all[number]))))
+
+  visits = numbers.filter(number => reason_counts[number] == 0).map(number => all[number])
   over = visits.filter(visit => not visit.is_going())
-  Results { tally, underway, set_aside: _ } =
+  Results { tally, underway, set_aside } =
     curator.send(Server.results.of_survey(id)) else panic("it has had a visitor")
   expect (tally.visits, underway) == (over.size, visits.size - over.size)
+  expect set_aside == all.size - visits.size
   expect tally.finished == over.count(visit => visit.picks.size == 3)
   for question, summary in curator.send(Server.answers.summaries(id)) {
     rate = tally.by_question[question]
@@ -120,4 +166,70 @@ test "the figures agree through finishes, expiries, a closing and a crash" {
     :pick(:door, true), :leave(:door), :close_or_open, :arrive(:door), :pick(:door, true),
     :arrive(:door), :leave(:door), :pause, :pause, :pause,
   ]))
+}
+
+test "the figures agree as entries overlap, cover visits that are going or to come, and are undone" {
+  play(() => expect_model_agrees([
+    :set_aside(:door), :pick(:door, true), :set_minutes_aside(:next), :pause, :pause, :pause,
+    :arrive(:door), :pick(:door, false), :set_minutes_aside(:all_three), :set_aside(:door), :crash,
+    :undo(true), :undo(true), :pick(:door, true), :pick(:door, true), :undo(true), :pause, :pause,
+    :arrive(:hall), :close_or_open, :set_minutes_aside(:last), :undo(true), :undo(false),
+  ]))
+}
+
+test "each visit is in one count while visitors and evaluators act at once" {
+  play(() => {
+    admin = signed_in("admin")
+    id = opened(admin, ["A", "B"])
+    wait_until(at("10:00"))
+    last = anonymous().send(say_yes(arrive(id))) else panic("there are two")
+    entry = set_visit_aside(admin, id, 1)
+    wait_until(at("10:00:50"))
+    _ = anonymous().send(Server.gallery.stay(last.ticket))
+    wait_until(at("10:01"))
+    simulate(only: [], () => {
+      _ = tasks.map_index(5, caller => match caller {
+        0 => _ = anonymous().send(say_yes(last))
+        1 => _ = arrive(id)
+        2 => _ = set_stretch_aside(admin, id, "10:01", "10:02", "Trial")
+        else => admin.send(Server.entries.undo(id, entry))
+      })
+
+      Results { tally, underway, set_aside } =
+        admin.send(Server.results.of_survey(id)) else panic("it has had a visitor")
+      expect (tally.visits, tally.finished, underway, set_aside) == (1, 1, 0, 1)
+    })
+  })
+}
+
+// The server would take over an hour and a half to let these in, so they're put straight in a
+// State.
+test "one entry takes a flood of 20,000, and a thousand more over it change nothing" {
+  var db = State {}
+  for number in 0..20_100 {
+    trail = Trail {
+      size: 12,
+      first: number % 12,
+      answered: if number < 100 { 12 } else { number % 13 },
+    }
+
+    began = Moment.epoch() + 300ms * (number - 100)
+    db.visits.insert(("flooded", number), Visit { ticket: "", began, trail, progress: :over })
+  }
+
+  for index in 0..1_001 {
+    stretch = Stretch { from: Moment.epoch(), to: Moment.epoch() + 100m + 1m * index }
+    entry = state.Entry {
+      cover: :stretch(stretch),
+      reason: "Flood",
+      author_id: "eve",
+      made: stretch.to,
+    }
+
+    db.entries.insert(("flooded", index.zero_pad(4)), entry)
+    if index is 0 | 1_000 {
+      Results { tally, underway, set_aside } = results(db, "flooded") else panic("it has visits")
+      expect (tally.visits, tally.finished, underway, set_aside) == (100, 100, 0, 20_000)
+    }
+  }
 }
