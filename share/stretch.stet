@@ -13,10 +13,24 @@ pub fn Stretch.has(self, moment: Moment) -> Bool { @from <= moment < @to }
 
 // The same times, in stretches that don't overlap.
 pub fn without_overlaps(stretches: [Stretch]) -> List<Stretch> {
+  claim every moment: Moment {
+    result.any(it => it.has(moment)) == stretches.any(it => it.has(moment))
+  }
+
+  in_order = stretches.sorted_by(it => it.from)
   var apart = List<Stretch>()
-  for stretch in stretches.sorted_by(it => it.from) {
-    from = max(stretch.from, apart.last()?.to else stretch.from)
-    if from < stretch.to { apart.push(Stretch { from, to: stretch.to }) }
+  for done, stretch in in_order {
+    invariant every moment: Moment {
+      apart.any(it => it.has(moment)) == in_order[..done].any(it => it.has(moment))
+    }
+
+    invariant if apart.last() is some(last) { done > 0 and last.from <= in_order[done - 1].from }
+
+    if apart.last() is some(last) and stretch.from <= last.to {
+      apart[apart.size - 1] = Stretch { from: last.from, to: max(last.to, stretch.to) }
+    } else {
+      apart.push(stretch)
+    }
   }
 
   apart

@@ -1,7 +1,7 @@
 // Counts a survey's saved visits from an index, and reads only those that are set aside.
 import ../share/tally { Group, grouping_changes_nothing, same_visits, Tally, visits_where }
 import ../share/trail { QuestionCount, Trail }
-import ./covering { is_set_aside }
+import ./covering { are_set_aside, is_set_aside }
 import ./rules
 import ./state { State, VisitKey }
 import ./visit { Visit }
@@ -14,18 +14,35 @@ pub fn results(db: State, survey_id: Str) -> Results? {
 
   size = (try db.visits.get((survey_id, 0))).trail.size
   aside = covering.set_aside(db, survey_id)
+  proof if is_countable(db) {
+    counts_set_aside(db, survey_id, aside, _ => true)
+    prove every trail: Trail {
+      aside.values().count(it => it.progress is :over and it.trail == trail)
+        == set_aside_with(db, survey_id, trail)
+    } by {
+      counts_set_aside(db, survey_id, aside, it => it.progress is :over and it.trail == trail)
+    }
+  }
+
   groups = groups_of(db, survey_id, size, endings_of(aside))
   tally = Tally.of(size, groups)
   proof if is_countable(db) {
     grouping_changes_nothing(tally, size, groups, ended_visits(db, survey_id))
   }
 
+  prove if is_countable(db) { aside.size == set_aside_count(db, survey_id) }
+  prove if is_countable(db) { tally.visits == ended_visits(db, survey_id).size }
   underway = visit_count(db, survey_id) - tally.visits - aside.size
   Results { tally, underway, set_aside: aside.size }
 }
 
 // How many of these visits are over, by their trails.
 fn endings_of(visits: Map<Int, Visit>) -> Map<Trail, Int> {
+  claim every trail: Trail {
+    (result.get(trail) else 0)
+      == visits.values().count(it => it.progress is :over and it.trail == trail)
+  }
+
   var counts = Map<Trail, Int>()
   for _, visit in visits {
     if visit.progress is :over { counts.get_or_insert(visit.trail, 0) += 1 }
@@ -56,7 +73,12 @@ fn groups_of(
   size: QuestionCount,
   left_out: Map<Trail, Int>,
 ) -> List<Group> {
-  spec applies = is_countable(db) and db.surveys.row(survey_id)?.questions.size == size
+  spec applies = is_countable(db)
+    and db.surveys.row(survey_id)?.questions.size == size
+    and every trail: Trail {
+      (left_out.get(trail) else 0) == set_aside_with(db, survey_id, trail)
+    }
+
   claim if applies { same_visits(result, ended_visits(db, survey_id)) }
 
   var groups = List<Group>()
@@ -143,11 +165,21 @@ spec fn ended_visits(db: State, survey_id: Str) -> [Group] {
 }
 
 spec fn ended_with(db: State, survey_id: Str, trail: Trail) -> Int {
-  claim result == visits_where(ended_visits(db, survey_id), it => it == trail)
-
   db.visits.entries().count(
     ((key, visit)) => key.0 == survey_id and visit.progress is :over and visit.trail == trail
   )
+}
+
+spec fn set_aside_with(db: State, survey_id: Str, trail: Trail) -> Int {
+  claim ended_with(db, survey_id, trail) - result
+    == visits_where(ended_visits(db, survey_id), it => it == trail)
+
+  db.visits.entries().count(((key, visit)) => {
+    key.0 == survey_id
+      and visit.progress is :over
+      and visit.trail == trail
+      and is_set_aside(db, key, visit)
+  })
 }
 
 // The groups have all the ended visits whose trails come before this one, and no others.
@@ -163,7 +195,11 @@ spec fn holds_those_before(
     is_earlier = trail.size == size
       and (trail.first < first or (trail.first == first and trail.answered < answered))
     visits_where(groups, it => it == trail)
-      == if is_earlier { ended_with(db, survey_id, trail) } else { 0 }
+      == if is_earlier {
+        ended_with(db, survey_id, trail) - set_aside_with(db, survey_id, trail)
+      } else {
+        0
+      }
   }
 }
 
@@ -179,4 +215,35 @@ proof fn counts_rows(db: State, keys: [VisitKey], includes: fn(VisitKey, Visit) 
   rows = db.visits.entries().filter(((key, visit)) => includes(key, visit))
   pigeonhole(rows, row => row.0, keys)
   pigeonhole(keys, key => key, rows.map(row => row.0))
+}
+
+// Counting among the visits that were found is counting among the rows that are set aside.
+proof fn counts_set_aside(
+  db: State,
+  survey_id: Str,
+  aside: Map<Int, Visit>,
+  includes: fn(Visit) -> Bool,
+) {
+  require are_set_aside(aside, db, survey_id)
+
+  claim aside.values().count(includes) == db.visits.entries().count(((key, visit)) => {
+    key.0 == survey_id and includes(visit) and is_set_aside(db, key, visit)
+  })
+
+  numbers = aside.keys().filter(number => aside.get(number) is some(visit) and includes(visit))
+  rows = db.visits.entries().filter(((key, visit)) => {
+    key.0 == survey_id and includes(visit) and is_set_aside(db, key, visit)
+  })
+
+  prove every number in numbers { rows.any(row => row.0.1 == number) } by {
+    prove db.visits.row((survey_id, number)) is some(visit)
+      and rows.has(((survey_id, number), visit))
+  }
+
+  prove db.visits.entries().all_distinct(row => row.0)
+  prove rows.all_distinct(row => row.0)
+  prove rows.all_distinct(row => row.0.1)
+  prove every row in rows { aside.get(row.0.1) == row.1 and numbers.has(row.0.1) }
+  pigeonhole(rows, row => row.0.1, numbers)
+  pigeonhole(numbers, number => number, rows.map(row => row.0.1))
 }

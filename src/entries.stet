@@ -40,6 +40,18 @@ export mutation add(
   cover: Cover,
   reason: Reason,
 ) -> Text {
+  claim succeeds
+    == ((old db).surveys.row(survey_id) is not none
+      and if cover is :visit(number) { (old db).visits.row((survey_id, number)) is not none })
+  claim if succeeds {
+    (old db).entries.row((survey_id, result)) is none
+      and db.entries.row((survey_id, result)) is some(entry)
+      and (entry.cover, entry.reason) == (cover, reason)
+      and db.entries.differs_only_at((old db).entries, (survey_id, result))
+  }
+
+  claim identical(db, State { ..old db, entries: db.entries })
+
   _ = access.survey_to_run(db, evaluator, survey_id)
   if cover is :visit(number) and not db.visits.has((survey_id, number)) {
     fail calls.invalid("This survey has no such visit.")
@@ -52,6 +64,11 @@ export mutation add(
 
 // An entry is never edited, so its id says just what the evaluator saw.
 export mutation undo(evaluator: Staff, edit db: State, survey_id: Text, id: Text) {
+  claim succeeds == ((old db).surveys.row(survey_id) is not none)
+  claim if succeeds { db.entries.row((survey_id, id)) is none }
+  claim db.entries.differs_only_at((old db).entries, (survey_id, id))
+  claim identical(db, State { ..old db, entries: db.entries })
+
   _ = access.survey_to_run(db, evaluator, survey_id)
   db.entries.remove((survey_id, id))
 }

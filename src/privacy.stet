@@ -1,5 +1,5 @@
-// Proves that nothing a visitor is sent depends on what anyone has answered. Nothing calls this
-// code, and main.stet imports it so that it's proved.
+// Proves that nothing a visitor is sent depends on what anyone has answered, or on any entry.
+// Nothing calls this code, and main.stet imports it so that it's proved.
 import calls { CallError }
 import error
 import server/backend { Tx, User }
@@ -7,7 +7,7 @@ import server/store
 import ../share/wording { Answer }
 import ./access
 import ./gallery { Turn, Welcome }
-import ./state { AnswerKey, State }
+import ./state { AnswerKey, Entry, EntryKey, State }
 
 // Every export in gallery.stet, with its arguments. Give a new one a case here, and a proof below.
 type Call =
@@ -33,7 +33,7 @@ fn reply_to(edit db: State, edit tx: Tx, call: Call) -> Reply {
   }
 }
 
-// A call's reply or refusal, and all but the answers of the State that it leaves for later calls.
+// A call's reply or refusal, and the State that it leaves, less its answers and entries.
 fn outcome(take db: State, take tx: Tx, call: Call) -> (Reply, State) {
   // allow(lost-edit): this is a dry run.
   reply = reply_to(edit db, edit tx, call) catch failure {
@@ -44,6 +44,7 @@ fn outcome(take db: State, take tx: Tx, call: Call) -> (Reply, State) {
   }
 
   db.answers = store.Table()
+  db.entries = store.Table()
   (reply, db)
 }
 
@@ -129,6 +130,91 @@ pub fn leave_shows_none(
   call = Call.leave(ticket)
   before = outcome(copy db, copy tx, call)
   db.answers.put(key, access.sealed(secret))
+  after = outcome(copy db, copy tx, call)
+  proof_only(identical(before, after))
+}
+
+// Nor does making any entry, so a visitor can't tell that they've been set aside.
+
+pub fn welcome_ignores_entries(
+  edit db: State,
+  tx: Tx,
+  key: EntryKey,
+  entry: Entry,
+  survey_id: Text,
+) -> ProofOnly<Bool> fails nothing {
+  claim result
+
+  call = Call.welcome(survey_id)
+  before = outcome(copy db, copy tx, call)
+  db.entries.put(key, entry)
+  after = outcome(copy db, copy tx, call)
+  proof_only(identical(before, after))
+}
+
+pub fn begin_ignores_entries(
+  edit db: State,
+  tx: Tx,
+  key: EntryKey,
+  entry: Entry,
+  user: User?,
+  survey_id: Text,
+) -> ProofOnly<Bool> fails nothing {
+  claim result
+
+  call = Call.begin(user, survey_id)
+  before = outcome(copy db, copy tx, call)
+  db.entries.put(key, entry)
+  after = outcome(copy db, copy tx, call)
+  proof_only(identical(before, after))
+}
+
+pub fn answer_ignores_entries(
+  edit db: State,
+  tx: Tx,
+  key: EntryKey,
+  entry: Entry,
+  ticket: Text,
+  position: Int,
+  given: Answer,
+) -> ProofOnly<Bool> fails nothing {
+  claim result
+
+  call = Call.answer(ticket, position, given)
+  before = outcome(copy db, copy tx, call)
+  db.entries.put(key, entry)
+  after = outcome(copy db, copy tx, call)
+  proof_only(identical(before, after))
+}
+
+pub fn stay_ignores_entries(
+  edit db: State,
+  tx: Tx,
+  key: EntryKey,
+  entry: Entry,
+  ticket: Text,
+) -> ProofOnly<Bool> fails nothing {
+  claim result
+
+  call = Call.stay(ticket)
+  before = outcome(copy db, copy tx, call)
+  db.entries.put(key, entry)
+  after = outcome(copy db, copy tx, call)
+  proof_only(identical(before, after))
+}
+
+pub fn leave_ignores_entries(
+  edit db: State,
+  tx: Tx,
+  key: EntryKey,
+  entry: Entry,
+  ticket: Text,
+) -> ProofOnly<Bool> fails nothing {
+  claim result
+
+  call = Call.leave(ticket)
+  before = outcome(copy db, copy tx, call)
+  db.entries.put(key, entry)
   after = outcome(copy db, copy tx, call)
   proof_only(identical(before, after))
 }
