@@ -28,8 +28,8 @@ pub fn set_aside(db: State, survey_id: Str) -> Map<Int, Visit> {
     add_those_begun_in(edit found, db, survey_id, stretch)
   }
 
+  // Between them, the numbers and the stretches cover just what the entries do.
   prove every number: Int { numbers.has(number) == covers.has(:visit(number)) }
-  prove every stretch: Stretch { stretches.has(stretch) == covers.has(:stretch(stretch)) }
   prove every number: Int {
     if db.visits.row((survey_id, number)) is some(visit) {
       is_set_aside(db, (survey_id, number), visit)

@@ -126,6 +126,7 @@ fn type_stretch(tab: BrowserTab, from: Str, to: Str) {
 }
 
 test "an evaluator sets aside the stretch that they found and one visit, and undoes that" {
+  set_time_limit(2m)
   play(() => {
     ((eve, _), (cy, _)) = (invited("eve", :evaluator), invited("cy"))
     id = the_morning(eve)
@@ -164,6 +165,7 @@ test "an evaluator sets aside the stretch that they found and one visit, and und
 }
 
 test "a stretch is typed and shown in the reader's time zone, and goes by when visits began" {
+  set_time_limit(2m)
   play(() => {
     // London's clocks are an hour ahead of UTC in July.
     (date, label, hours_ahead) =

@@ -1,7 +1,7 @@
 #!/usr/bin/env python3
 """Runs the largest survey through the built server: twelve written questions, and a minute's worth
 of visitors, eight at a time, who give the longest answers. It then restarts the server and reads
-the results back."""
+the results back, sets every visit aside, and undoes that."""
 import contextlib, csv, io, json, os, subprocess, time, urllib.request, uuid
 from concurrent.futures import ThreadPoolExecutor
 
@@ -66,3 +66,13 @@ with server():
         rows = list(csv.reader(io.StringIO(reply.read().decode("utf-8-sig"))))
     assert len(rows) == VISITS + 1
     assert sum(row.count(ANSWER) for row in rows) == 15 * sum(range(13))
+
+    # The widest stretch and the longest reason. London was 75 seconds behind UTC in the year 1.
+    always, reason = {"from": "0001-01-01T00:01:15Z", "to": "9999-12-31T23:59:00Z"}, "é" * 100
+    entry = call(admin, "entries/add", survey_id=survey, cover={"stretch": always}, reason=reason)
+    results = call(admin, "results/of_survey", id=survey)
+    assert (results["tally"]["visits"], results["underway"], results["set_aside"]) == (0, 0, VISITS)
+    listed = call(admin, "visits/list", survey_id=survey, within=always, query={"page_size": 1000})
+    assert [visit["reasons"] for visit in listed["rows"]] == [[reason]] * VISITS
+    call(admin, "entries/undo", survey_id=survey, id=entry)
+    assert call(admin, "results/of_survey", id=survey)["tally"] == tally
