@@ -88,6 +88,10 @@ Setting aside:
 - Removing a written answer changes no rate.
 - A visit that's already set aside can be given another entry. Undoing an entry that someone else
   has just undone does nothing. Deleting a draft deletes its entries.
+- Entries are listed newest first, and Undo asks first. A new stretch starts as the one that the
+  visits are narrowed to. "Show those set aside" is for one question, and only there while any are.
+- If no visit counts and some are set aside, "Those set aside don't count." takes the place of "There
+  have been 0."
 - When the clocks go back, a From or a To in the repeated hour means its first time round. One in
   the hour that's skipped when they go forward moves on by that hour.
 - The verdict and the estimate wait for 30 visits that aren't set aside. A cause needs five

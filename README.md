@@ -10,7 +10,17 @@ An evaluator writes 2 to 12 questions and opens the survey on a tablet or by a l
 
 Sign in at http://127.0.0.1:8081. **Example** shows the results of a made-up survey. Invite curators and evaluators under **People**, and `stet run` prints their mail. To answer as a visitor, open a survey's gallery page in a private window, since it won't take answers where staff are signed in. `stet test` runs the tests, and needs Node 22.15 or later.
 
-Any admin can demote or disable any other. Anyone who has a gallery link can answer, as often as they like, up to a survey's 200 new visits a minute. No visit is ever deleted, so the only cure for false ones is to close the survey and run a copy.
+Any admin can demote or disable any other. Anyone who has a gallery link can answer, as often as they like, up to a survey's 200 new visits a minute. No visit is ever deleted, but false ones can be set aside.
+
+## Setting visits aside
+A survey's **Visits** tab lists its visits for all staff, newest first, and can be narrowed to a stretch of time. There an evaluator or an admin can set aside one visit, or a stretch, with a reason of up to 100 characters. That makes an *entry*, which any of them can undo.
+
+- A stretch covers the visits that began at or after its From and before its To, whenever they ended. It can be booked ahead, as for a staff trial. Times are typed and shown in your device's time zone.
+- Entries may overlap, and a visit is set aside while any covers it. A copy of a survey starts with none.
+- Such a visit is left out of every figure, the verdict, the estimate and the answers, and the results say how many are set aside. To read or remove their written answers, tick **Show those set aside**. The spreadsheet keeps every row, and its last column has the reasons.
+- Visitors notice nothing. Their visits still take a turn in the rotation, count towards the 200 a minute, and lock the questions. So after setting some aside, the questions may not have come first equally often.
+
+There's no limit on the number of entries. The results read each visit that's set aside once, however many entries cover it. With a flood of 20,000 set aside, the server took about 12 ms to give them, against 2 ms with none, and about the same with 2,000 entries. Only the spreadsheet grows with overlaps, since each row has all of its reasons.
 
 ## How far to trust the verdict
 It can name a question, the length, the first screen or the start. "The start" means that the second position loses clearly more than the later ones, which a shorter version wouldn't cure. With just two questions there's nothing to cut, so a clear rise at the second is called the start too.
@@ -41,40 +51,44 @@ The proofs take Stet's store at its word, and say nothing of a call that panics.
 - A visit's deadline is always its survey's time limit from when it began, answered or stayed. One that's over or past its deadline can't move on or get more time.
 - An answer is only saved under the question that its visit was showing, and it fits that question. Splitting an evaluator's text into choices is only tested.
 - An answer is never reworded. Only a written one is removed, and only by an evaluator or an admin.
+- Only an evaluator or an admin makes or undoes an entry. It says who really made it and when, and is never edited.
 
 **A visitor's calls.**
 - The app refuses to begin a visit only if the survey isn't open, someone is signed in on the device, or 200 visits have begun in the last minute. A live visit can always stay, leave, or give an answer that fits the question showing. The server's own limits come before that, such as the one on calls from one address.
 - The answer that's saved is the one that was given. The question that a visitor is sent is the one that they'd count against, and the time limit is their survey's. Leaving ends their own visit, and none of their calls changes anyone else's.
-- No reply or refusal from the five calls in src/gallery.stet depends on a saved answer. That leaves out how long a reply takes. Only one function can give out a saved answer, and it takes a signed-in user.
+- No reply or refusal from the five calls in src/gallery.stet depends on a saved answer, or on an entry. That leaves out how long a reply takes. Only one function can give out a saved answer, and it takes a signed-in user.
 - No handler of the gallery's screen writes to the browser's storage.
 
 **The figures,** as the server sends them to the results and to the list of surveys:
-- Each visit that's saved as over counts once, in its own survey. One that's still going is in no rate, and is counted under "Answering now". That a visit is saved as over when its deadline passes is only tested.
+- A visit is set aside exactly when an entry of its survey names it, or has a stretch that it began in. It's then counted as set aside, and in no other figure.
+- Making an entry saves what was asked for, and undoing it removes that one. Neither changes any other entry, or any visit, answer or survey. The figures depend only on what's saved now, so an entry that's undone leaves no trace in them.
+- Any other visit that's saved as over counts once, in its own survey. One that's still going is in no rate, and is counted under "Answering now". That a visit is saved as over when its deadline passes is only tested.
 - A walk-away counts against the question, the position and the cell of the grid that were showing, and no other. What a visitor never reached is left out of its counts, and a length's count is of those who answered at least that many.
 - The grid's rows and columns add up to the two charts. A rate is those who quit over those who reached it, from 0% to 100%, and there's none if nobody reached it.
 
-**The verdict and the estimate.**
+**The verdict and the estimate,** for which only the visits that aren't set aside count.
 - There's a verdict from the 30th visit on, and none before. It only blames a question, the length or the start if the rate that it blames has five walk-aways and is 1.3 times the one that it was compared with. For a question, that's its own rate, and for the start it's the second position's. Working out the other rates, and that a real cause is ever named, are only tested.
 - The length is never blamed unless at least five visitors walked away at the third position or later. When the start is named, the first screen isn't, and any tiring is said to begin at the fourth position or later.
 - There's an estimate exactly when there have been 30 visits, someone got to the version's last position, and someone was shown each of its questions. So after 30 visits, every version has one if anyone has finished.
 - An estimate is never over 100%, or below the share who really finished the whole survey. Unticking a question never lowers it, or takes it away while any are ticked.
 
 ## What's checked as it runs
-- Before each change is saved: that only an evaluator or an admin sets someone else's name, and that a new visit fits its survey. It's proved that all saved visits then do, which the figures' proofs rest on.
-- When a new release first starts: that every saved visit fits its survey, and every saved answer has a visit and fits its question. If not, it doesn't start, and its log names the row.
+- Before each change is saved: that only an evaluator or an admin sets someone else's name, that an entry has a survey and any visit that it names, and that a new visit fits its survey. It's proved that all saved visits then do, which the figures' proofs rest on.
+- When a new release first starts: that every saved visit fits its survey, every entry has its survey and its visit, and every saved answer has a visit and fits its question. If not, it doesn't start, and its log names the row.
 
 ## What's only tested
 - The rest of the page, including how it rounds and shows each figure, and that it never shows one visitor's typing to the next or keeps it on the device.
 - Whether the verdict names the real cause, and how close the estimate is for a chosen set of questions. They're statistics, tested on simulated crowds whose reasons are known.
 - That each rate in a verdict's sentences can be worked out from the charts.
-- The answers' totals, the list of written answers and the spreadsheet.
+- The answers' totals, the list of written answers and the spreadsheet, including what they do with visits that are set aside.
+- The Visits tab: its list, each visit's reasons, how many each entry covers, and time zones.
 - That an evaluator's valid changes to a survey are accepted, and saved as they were made.
 - Who may read what, and signing in. That no other call gives a visitor an answer is tested by comparing two runs that differ only in one.
 - That closing a survey doesn't end anyone's visit.
-- Expiry, lost replies, crashes and people acting at once. src/counting.tests compares the whole server with a plain list of visits.
+- Expiry, lost replies, crashes and people acting at once. src/counting.tests compares the whole server with a plain list of visits and entries.
 
 ## Finding your way
-- src/state.stet has the saved data, src/rules.stet its rules, and src/access.stet who may see what. src/gallery.stet is all of a survey that a visitor can call, and src/privacy.stet proves that it gives no answer away. src/counting.stet fetches the tally.
+- src/state.stet has the saved data, src/rules.stet its rules, and src/access.stet who may see what. src/gallery.stet is all of a survey that a visitor can call, and src/privacy.stet proves that it gives no answer away. src/entries.stet makes and undoes entries, src/covering.stet finds the visits that they set aside, and src/counting.stet fetches the tally of the rest.
 - share/ has the plain logic: `trail` rotates, `tally` counts, `diagnosis` gives the verdict and `forecast` the estimate.
 - site/src/ has a file for each screen.
 - proofs/found/ is written by `stet prove`, and saves it some long searches.
