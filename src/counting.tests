@@ -5,12 +5,12 @@ import server/scenarios { TestClient, anonymous, kill, start, wait }
 import ../share/stretch { Stretch }
 import ./account { signed_in }
 import ./answers
-import ./entries { set_stretch_aside, set_visit_aside }
+import ./entries { set_visit_aside }
 import ./gallery { arrive, opened, say_yes }
 import ./main { play }
 import ./results
 import ./surveys { open_now }
-import ./visits { at, wait_until }
+import ./visits { wait_until }
 
 with scenarios
 
@@ -181,17 +181,17 @@ test "each visit is in one count while visitors and evaluators act at once" {
   play(() => {
     admin = signed_in("admin")
     id = opened(admin, ["A", "B"])
-    wait_until(at("10:00"))
+    next_minute = Clock.now().round_down(1m) + 1m
+    wait_until(next_minute - 10s)
     last = anonymous().send(say_yes(arrive(id))) else panic("there are two")
     entry = set_visit_aside(admin, id, 1)
-    wait_until(at("10:00:50"))
-    _ = anonymous().send(Server.gallery.stay(last.ticket))
-    wait_until(at("10:01"))
+    trial = Stretch { from: next_minute, to: next_minute + 1m }
+    wait_until(next_minute)
     simulate(only: [], () => {
       _ = tasks.map_index(5, caller => match caller {
         0 => _ = anonymous().send(say_yes(last))
         1 => _ = arrive(id)
-        2 => _ = set_stretch_aside(admin, id, "10:01", "10:02", "Trial")
+        2 => _ = admin.send(Server.entries.add(id, :stretch(trial), "Trial"))
         else => admin.send(Server.entries.undo(id, entry))
       })
 

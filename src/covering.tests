@@ -1,6 +1,7 @@
 // What setting visits aside does to the figures that staff read.
 import calls { Seen }
 import test_tabs { BrowserTab, css }
+import extra/data_table { Query }
 import server/scenarios { anonymous, becomes_true, kill, move_clock, start, wait }
 import ./account { signed_in }
 import ./entries { set_stretch_aside, set_visit_aside }
@@ -10,7 +11,7 @@ import ./people { invited }
 import ./questions { drafted, yes_or_no }
 import ./results
 import ./surveys { open_now }
-import ./visits { at, the_morning, wait_until }
+import ./visits { at, between, the_morning, wait_until }
 
 with scenarios, test_tabs
 
@@ -160,5 +161,7 @@ test "a stretch goes by when each visit began, even if the clock was put back" {
     _ = set_stretch_aside(admin, id, "10:00", "10:30", "Outage")
     results = admin.send(Server.results.of_survey(id)) else panic("it has had a visitor")
     expect (results.set_aside, results.tally.visits, results.tally.finished) == (2, 1, 0)
+    listed = admin.send(Server.visits.list(id, between("09:00", "10:30"), Query {}))
+    expect listed.rows.map(visit => (visit.number, visit.reasons.size)) == [(2, 1), (1, 0), (0, 1)]
   })
 }
