@@ -1,7 +1,11 @@
 # Notes
 
 ## Open questions
-None.
+- What should an estimate be when the nearest 5% is below the share who really finished? If 47%
+  finished, an estimate of 47% would become "About 45%", and unticking a question would lower the
+  figure, against rule 12. The rule is kept: such an estimate is given as the share and the number
+  who really finished, so "About 47%". Going up to "About 50%" would keep it too, and look rougher,
+  but would promise a gain that nothing points to.
 
 ## Rules that always hold
 A *visit* is what the brief calls a session: one visitor's go at one survey. An *entry* sets aside
@@ -41,7 +45,8 @@ Figures:
 10. A question or a position that a visitor never reached is left out of its rate.
 11. A visit that's still going is in no rate, and one that's over counts once, unless it's set aside.
 12. Unticking a question never lowers the figure, so no shorter version is given fewer finishers
-    than the whole survey really had. Nor is any given over 100%.
+    than the whole survey really had. Nor is any given over 100%. That goes for the percentage and
+    the number of visitors as they're shown, after rounding.
 13. With many visits, the estimate is close to what happens when the shorter version is really run.
     If that version would really do worse than a longer one, rule 12 comes first.
 
@@ -64,6 +69,12 @@ Setting aside:
 20. Only an evaluator or an admin makes or undoes an entry, and only staff see one. Nothing that a
     visitor is sent depends on one.
 21. An entry says who really made it and when, and is never edited.
+
+Roughness:
+
+22. Every estimate comes with the margin for the number of visits that it was worked out from: 20
+    percentage points from 30 visits, 10 from 100, and 3 from 1,000. Nothing else has a margin.
+23. Only an estimate is rounded to 5%, and never a figure that's counted.
 
 ## Other rules that a user would notice
 - A visitor can't skip a question. An evaluator can offer "Rather not say" as a choice.
@@ -94,6 +105,10 @@ Setting aside:
   have been 0."
 - When the clocks go back, a From or a To in the repeated hour means its first time round. One in
   the hour that's skipped when they go forward moves on by that hour.
+- Under 1,000 visits, an estimate is given to the nearest 5%, and its number of visitors is that
+  share of the visits, both with halves going up. It isn't rounded to 0% or 100%, or to below the
+  share who really finished.
+- On a phone that's 360 pixels wide, all five of a survey's tabs are in view.
 - The verdict and the estimate wait for 30 visits that aren't set aside. A cause needs five
   walk-aways, a rate 1.3 times the usual one, and more of a difference than luck explains. "The
   first screen" is also named if every question loses over two thirds of those who get it first. In
