@@ -37,7 +37,7 @@ pub fn finishing_share(tally: Tally, kept: [Size]) -> F64? {
 }
 
 // Whether these could be some of the questions of a survey that has `size`.
-fn are_among(questions: [Size], size: Size) -> Bool {
+pub fn are_among(questions: [Size], size: Size) -> Bool {
   questions.size <= size and questions.all(question => question < size)
 }
 

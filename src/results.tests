@@ -2,6 +2,7 @@ import tasks
 import test_tabs { BrowserTab, css }
 import server/scenarios { TestClient, anonymous, becomes_true, kill, start, wait }
 import ./account { signed_in }
+import ./entries { set_visit_aside }
 import ./gallery { arrive, opened, say_yes, visit_for }
 import ./main { play }
 import ./people { invited }
@@ -415,6 +416,102 @@ test "if everyone finishes twelve questions, they'd finish any fewer" with test_
       tab.click(prompts[index])
       expect tab.texts(css(".estimate b")) == ["About 100%"]
     }
+  })
+}
+
+// In each run of eight visits, the first, second and fourth leave on reaching B, the sixth leaves
+// on reaching C, and the others finish. Visits are numbered from 1.
+fn add_eights(id: Str, first: Int, last: Int) {
+  for number in first..=last {
+    (until_b, until_c) = ([1, 0, 2][(number - 1) % 3], [2, 1, 0][(number - 1) % 3])
+    _ = visit_for(id, [until_b, until_b, 3, until_b, 3, until_c, 3, 3][(number - 1) % 8])
+
+    // A survey takes 200 visits a minute.
+    if number % 200 == 0 { wait(61s) }
+  }
+}
+
+fn estimate_shown(tab: BrowserTab) -> List<Text> { tab.texts(css(".estimate > :is(b, p)")) }
+
+// Ticks just these of A, B and C, and returns what the page then says.
+fn estimate_for(tab: BrowserTab, ticked: Str) -> List<Text> {
+  for question in ["A", "B", "C"] {
+    box = css("input[aria-label={question}]")
+    if tab.is_checked(box) != ticked.contains(question) { tab.click(box) }
+  }
+
+  estimate_shown(tab)
+}
+
+test "an estimate is rounded to 5%, and what's counted isn't" with test_tabs {
+  set_time_limit(2m)
+  play(() => {
+    admin = signed_in("admin")
+    id = opened(admin, ["A", "B", "C"])
+    add_eights(id, 1, 30)
+    tab = admin.open_tab("/surveys/{id}/shorter")
+    expect estimate_for(tab, "ABC") == ["47%", "finish the survey as it is."]
+    expect estimate_for(tab, "") == ["Tick at least one question."]
+    expect estimate_for(tab, "AC")
+      == ["About 80%", "would finish, against 47% now. That's about 24 of the 30 so far."]
+    expect tab.texts(css(".by-length b")).last() == "47%"
+
+    entry = set_visit_aside(admin, id, 30)
+    wait(5s)
+    expect estimate_shown(tab) == ["An estimate needs at least 30 visits. There have been 29."]
+
+    admin.send(Server.entries.undo(id, entry))
+    add_eights(id, 31, 60)
+    wait(5s)
+    expect estimate_shown(tab)
+      == ["About 85%", "would finish, against 48% now. That's about 51 of the 60 so far."]
+    expect estimate_for(tab, "AB")
+      == ["About 60%", "would finish, against 48% now. That's about 36 of the 60 so far."]
+  })
+}
+
+test "from the 1,000th visit, an estimate isn't rounded to 5%" with test_tabs {
+  set_time_limit(3m)
+  play(() => {
+    admin = signed_in("admin")
+    id = opened(admin, ["A", "B", "C"])
+    add_eights(id, 1, 999)
+    tab = admin.open_tab("/surveys/{id}/shorter")
+    expect estimate_for(tab, "AB")
+      == ["About 60%", "would finish, against 50% now. That's about 599 of the 999 so far."]
+    add_eights(id, 1_000, 1_000)
+    wait(5s)
+    expect estimate_shown(tab)
+      == ["About 62%", "would finish, against 50% now. That's about 622 of the 1000 so far."]
+  })
+}
+
+test "an estimate isn't rounded up to everyone, or down past those who finished" with test_tabs {
+  play(() => {
+    admin = signed_in("admin")
+    id = opened(admin, ["A", "B", "C"])
+
+    // The first twenty leave on reaching B, and the rest finish.
+    for number in 0..50 {
+      _ = visit_for(id, if number < 20 { [1, 0, 2][number % 3] } else { 3 })
+    }
+
+    tab = admin.open_tab("/surveys/{id}/shorter")
+    expect estimate_for(tab, "AC")
+      == ["About 99%", "would finish, against 60% now. That's about 50 of the 50 so far."]
+
+    for _ in 0..2 { _ = visit_for(id, 3) }
+    wait(5s)
+    expect estimate_for(tab, "ABC") == ["62%", "finish the survey as it is."]
+    expect estimate_for(tab, "AB")
+      == ["About 62%", "would finish, against 62% now. That's about 32 of the 52 so far."]
+  })
+}
+
+test "the example opens with a rounded estimate" with test_tabs {
+  play(() => {
+    expect estimate_shown(invited("cy").0.open_tab("/example"))
+      == ["About 70%", "would finish, against 43% now. That's about 336 of the 480 so far."]
   })
 }
 

@@ -1,6 +1,6 @@
 // How many visitors would finish a shorter version of a survey.
 import ../../share/diagnosis { diagnose, min_visits }
-import ../../share/forecast { finishing_share }
+import ../../share/rough_figure { rough_figure }
 import ../../share/tally { Tally }
 import ../../share/wording { min_questions, Question }
 import ../../src/account
@@ -111,10 +111,10 @@ view Estimate(tally: Tally, kept: [Size], set_aside: Int) {
   } else if kept.size == tally.size() {
     <b>{today}</b>
     <p>"finish the survey as it is."</p>
-  } else if finishing_share(tally, kept) is some(estimate) {
-    <b>"About {percent(estimate)}"</b>
+  } else if rough_figure(tally, kept) is some(figure) {
+    <b>"About {percent(figure.share)}"</b>
     <p>
-      "would finish, against {today} now. That's about {(estimate * F64(tally.visits)).to_fixed(0)} of the {tally.visits} so far."
+      "would finish, against {today} now. That's about {figure.visitors} of the {tally.visits} so far."
     </p>
     <small class="muted">
       "This is an estimate, from how much each question and each position puts people off."
