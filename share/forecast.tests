@@ -1,5 +1,6 @@
 import random
 import ./made_up_crowd { made_up_tally }
+import ./rough_figure { rough_figure }
 import ./trail { QuestionCount, Trail }
 
 fn risk(question: Size, position: Size) -> F64 {
@@ -155,11 +156,11 @@ fn Crowd.risk(self, question: Size, position: Size) -> F64 {
   }
 }
 
-// README.md gives these margins.
+// The page gives these margins, so they have to hold after its rounding too.
 test "nine estimates in ten are within a margin that narrows with more visits" {
   set_time_limit(2m)
   (visits, margin) = each((30, 0.2), (100, 0.1), (1_000, 0.03))
-  var estimates = 0, close = 0, dice = random.new(0)
+  var estimates = 0, close = 0, close_as_shown = 0, dice = random.new(0)
   for seed in 0..240 {
     crowd = Crowd.all[seed % 4]
     size = QuestionCount.of([4, 6, 12][seed % 3]) else panic("it's from 4 to 12")
@@ -172,7 +173,10 @@ test "nine estimates in ten are within a margin that narrows with more visits" {
     truth = true_share(kept, (question, position) => crowd.risk(question, position))
     estimates += 1
     if (estimate - truth).abs() <= margin { close += 1 }
+    figure = rough_figure(tally, kept) else panic("there's an estimate")
+    if (figure.share - truth).abs() * 100.0 <= F64(figure.margin) { close_as_shown += 1 }
   }
 
   expect estimates >= 230 and close * 10 >= estimates * 9
+  expect close_as_shown * 10 >= estimates * 9
 }

@@ -2,8 +2,9 @@
 import ./forecast { are_among, finishing_share }
 import ./tally { Tally }
 
-// The share who would finish, and how many of the visits so far that is.
-pub data Figure { share: F64, visitors: Int }
+// The share who would finish, how many of the visits so far that is, and how many percentage points
+// it may be out by.
+pub data Figure { share: F64, visitors: Int, margin: Int }
 
 // Gives none where there's no estimate.
 pub fn rough_figure(tally: Tally, kept: [Size]) -> Figure? {
@@ -13,20 +14,24 @@ pub fn rough_figure(tally: Tally, kept: [Size]) -> Figure? {
 }
 
 fn rounded(estimate: F64, finished: Int, visits: Int) -> Figure {
-  twentieths = nearest_twentieths(estimate)
+  (twentieths, margin) = (nearest_twentieths(estimate), margin_after(visits))
 
   // Nearly everyone isn't everyone, and hardly anyone isn't nobody.
   if visits >= 1_000 or twentieths is 0 | 20 {
-    return Figure { share: estimate, visitors: nearest_whole(estimate * F64(visits)) }
+    return Figure { share: estimate, visitors: nearest_whole(estimate * F64(visits)), margin }
   }
 
   // Those who finished the whole survey would have finished any part of it, so rounding down stops
   // at them. Otherwise unticking a question could take 47% to "About 45%".
   if twentieths * visits < finished * 20 {
-    return Figure { share: F64(finished) / F64(visits), visitors: finished }
+    return Figure { share: F64(finished) / F64(visits), visitors: finished, margin }
   }
 
-  Figure { share: F64(twentieths) / 20.0, visitors: (twentieths * visits + 10) / 20 }
+  Figure { share: F64(twentieths) / 20.0, visitors: (twentieths * visits + 10) / 20, margin }
+}
+
+fn margin_after(visits: Int) -> Int {
+  if visits < 100 { 20 } else if visits < 1_000 { 10 } else { 3 }
 }
 
 // The fitting can give 87.5% as 0.8749999999999999, which is still a half, and so has to go up.

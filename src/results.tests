@@ -443,7 +443,7 @@ fn estimate_for(tab: BrowserTab, ticked: Str) -> List<Text> {
   estimate_shown(tab)
 }
 
-test "an estimate is rounded to 5%, and what's counted isn't" with test_tabs {
+test "an estimate is rounded to 5% and has a margin, unlike what's counted" with test_tabs {
   set_time_limit(2m)
   play(() => {
     admin = signed_in("admin")
@@ -452,8 +452,11 @@ test "an estimate is rounded to 5%, and what's counted isn't" with test_tabs {
     tab = admin.open_tab("/surveys/{id}/shorter")
     expect estimate_for(tab, "ABC") == ["47%", "finish the survey as it is."]
     expect estimate_for(tab, "") == ["Tick at least one question."]
-    expect estimate_for(tab, "AC")
-      == ["About 80%", "would finish, against 47% now. That's about 24 of the 30 so far."]
+    expect estimate_for(tab, "AC") == [
+      "About 80%",
+      "would finish, against 47% now. That's about 24 of the 30 so far.",
+      "Give or take 20 percentage points.",
+    ]
     expect tab.texts(css(".by-length b")).last() == "47%"
 
     entry = set_visit_aside(admin, id, 30)
@@ -463,10 +466,51 @@ test "an estimate is rounded to 5%, and what's counted isn't" with test_tabs {
     admin.send(Server.entries.undo(id, entry))
     add_eights(id, 31, 60)
     wait(5s)
-    expect estimate_shown(tab)
-      == ["About 85%", "would finish, against 48% now. That's about 51 of the 60 so far."]
-    expect estimate_for(tab, "AB")
-      == ["About 60%", "would finish, against 48% now. That's about 36 of the 60 so far."]
+    expect estimate_shown(tab) == [
+      "About 85%",
+      "would finish, against 48% now. That's about 51 of the 60 so far.",
+      "Give or take 20 percentage points.",
+    ]
+    expect estimate_for(tab, "AB") == [
+      "About 60%",
+      "would finish, against 48% now. That's about 36 of the 60 so far.",
+      "Give or take 20 percentage points.",
+    ]
+  })
+}
+
+test "an open screen's margin follows the visits that count" with test_tabs {
+  set_time_limit(2m)
+  play(() => {
+    admin = signed_in("admin")
+    id = opened(admin, ["A", "B", "C"])
+    add_eights(id, 1, 99)
+    tab = admin.open_tab("/surveys/{id}/shorter")
+    after_99: List<Text> = [
+      "About 85%",
+      "would finish, against 49% now. That's about 84 of the 99 so far.",
+      "Give or take 20 percentage points.",
+    ]
+
+    expect estimate_for(tab, "AC") == after_99
+
+    // The hundredth is a run's fourth, so they answer A and leave at B. Until then they don't
+    // count.
+    turn = arrive(id)
+    _ = anonymous().send(say_yes(turn))
+    wait(5s)
+    expect estimate_shown(tab) == after_99
+    anonymous().send(Server.gallery.leave(turn.ticket))
+    wait(5s)
+    expect estimate_shown(tab) == [
+      "About 85%",
+      "would finish, against 49% now. That's about 85 of the 100 so far.",
+      "Give or take 10 percentage points.",
+    ]
+
+    _ = set_visit_aside(admin, id, 100)
+    wait(5s)
+    expect estimate_shown(tab) == after_99
   })
 }
 
@@ -477,12 +521,18 @@ test "from the 1,000th visit, an estimate isn't rounded to 5%" with test_tabs {
     id = opened(admin, ["A", "B", "C"])
     add_eights(id, 1, 999)
     tab = admin.open_tab("/surveys/{id}/shorter")
-    expect estimate_for(tab, "AB")
-      == ["About 60%", "would finish, against 50% now. That's about 599 of the 999 so far."]
+    expect estimate_for(tab, "AB") == [
+      "About 60%",
+      "would finish, against 50% now. That's about 599 of the 999 so far.",
+      "Give or take 10 percentage points.",
+    ]
     add_eights(id, 1_000, 1_000)
     wait(5s)
-    expect estimate_shown(tab)
-      == ["About 62%", "would finish, against 50% now. That's about 622 of the 1000 so far."]
+    expect estimate_shown(tab) == [
+      "About 62%",
+      "would finish, against 50% now. That's about 622 of the 1000 so far.",
+      "Give or take 3 percentage points.",
+    ]
   })
 }
 
@@ -497,21 +547,30 @@ test "an estimate isn't rounded up to everyone, or down past those who finished"
     }
 
     tab = admin.open_tab("/surveys/{id}/shorter")
-    expect estimate_for(tab, "AC")
-      == ["About 99%", "would finish, against 60% now. That's about 50 of the 50 so far."]
+    expect estimate_for(tab, "AC") == [
+      "About 99%",
+      "would finish, against 60% now. That's about 50 of the 50 so far.",
+      "Give or take 20 percentage points.",
+    ]
 
     for _ in 0..2 { _ = visit_for(id, 3) }
     wait(5s)
     expect estimate_for(tab, "ABC") == ["62%", "finish the survey as it is."]
-    expect estimate_for(tab, "AB")
-      == ["About 62%", "would finish, against 62% now. That's about 32 of the 52 so far."]
+    expect estimate_for(tab, "AB") == [
+      "About 62%",
+      "would finish, against 62% now. That's about 32 of the 52 so far.",
+      "Give or take 20 percentage points.",
+    ]
   })
 }
 
-test "the example opens with a rounded estimate" with test_tabs {
+test "the example opens with a rounded estimate and its margin" with test_tabs {
   play(() => {
-    expect estimate_shown(invited("cy").0.open_tab("/example"))
-      == ["About 70%", "would finish, against 43% now. That's about 336 of the 480 so far."]
+    expect estimate_shown(invited("cy").0.open_tab("/example")) == [
+      "About 70%",
+      "would finish, against 43% now. That's about 336 of the 480 so far.",
+      "Give or take 10 percentage points.",
+    ]
   })
 }
 

@@ -116,6 +116,7 @@ view Estimate(tally: Tally, kept: [Size], set_aside: Int) {
     <p>
       "would finish, against {today} now. That's about {figure.visitors} of the {tally.visits} so far."
     </p>
+    <p>"Give or take {figure.margin} percentage points."</p>
     <small class="muted">
       "This is an estimate, from how much each question and each position puts people off."
     </small>
