@@ -39,6 +39,12 @@ fieldset[name=code] { display: contents }
 
 /* A survey's screens */
 .survey-heading h1 { overflow-wrap: anywhere }
+/* The five tabs fit one row on a phone. With larger text they wrap, so that none is out of sight. */
+#survey[role=tablist] { flex-wrap: wrap; row-gap: 0 }
+@media (width < 26rem) {
+  #survey[role=tablist] { justify-content: space-between; column-gap: .5rem }
+  #survey > [role=tab] { font-size: .8125rem }
+}
 .back { display: inline-flex; align-items: center; gap: .3rem; font-size: .875rem; text-decoration: none }
 .with-sidebar { display: grid; grid-template-columns: minmax(0, 1fr) 21rem; gap: 2.5rem; align-items: start }
 @media (width < 60rem) { .with-sidebar { grid-template-columns: minmax(0, 1fr) } }

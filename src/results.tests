@@ -1,5 +1,5 @@
 import tasks
-import test_tabs { BrowserTab, css }
+import test_tabs { BrowserTab, css, role }
 import server/scenarios { TestClient, anonymous, becomes_true, kill, start, wait }
 import ./account { signed_in }
 import ./entries { set_visit_aside }
@@ -593,6 +593,28 @@ test "every screen of a twelve-question survey fits a phone" with test_tabs {
     for screen in ["Ice Age", "Shorter version", "Answers", "Visits", "Setup", "Preview", "Start"] {
       tab.click(screen)
       expect not tab.overflows_horizontally(css("html"))
+    }
+  })
+}
+
+test "all five tabs are in view on a phone, whichever is selected" with test_tabs {
+  set_time_limit(2m)
+  play(() => {
+    admin = signed_in("admin")
+    tab = admin.open_tab("/surveys/{after_seven_visits(admin)}/setup")
+    names: List<Text> = ["Walk-aways", "Shorter version", "Answers", "Visits", "Setup"]
+    for width in [360, 280, 415, 416] {
+      tab.resize(width, 740)
+      for name in names {
+        tab.click(role(:tab, name))
+        expect tab.texts(css("[role=tab][aria-selected=true]")) == [name]
+        expect tab.texts(css("[role=tab]")) == names
+        expect not tab.overflows_horizontally(css("[role=tablist]"))
+        expect names.all(other => not tab.overflows_horizontally(role(:tab, other)))
+        boxes = tab.bounding_boxes(css("[role=tab]"))
+        expect boxes.all(box => box.x >= 0.0 and box.x + box.width <= F64(width))
+        expect boxes.all(box => boxes.count(other => other.overlaps(box)) == 1)
+      }
     }
   })
 }
