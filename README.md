@@ -30,15 +30,21 @@ A lone spike at the third position or later may still be called the length, so l
 On made-up crowds that leave at random, about 3 verdicts in 100 still name a cause, or up to about 5, depending on the numbers of questions and visits. Someone who keeps looking as 500 visits come in sees one named, at some point, in about one such survey in four. That's with three to nine questions, and it's less often with two or twelve. The verdict gets no stricter for those who keep looking.
 
 ## How far to trust the estimate
-The chart under **Shorter version** is counted, but the figure for a chosen set of questions is an estimate, and with few visits it's a rough one. On made-up crowds, nine estimates in ten were this close to what the shorter version would really get:
+The chart under **Shorter version** is counted, but the figure for a chosen set of questions is an estimate, and with few visits it's a rough one. So the page gives each estimate a margin, by the number under "Visits" on Walk-aways. On made-up crowds of 30, 100 and 1,000 visits, nine estimates in ten were that close to what the shorter version would really get:
 
-| Visits | Within |
-|-|-|
-| 30 | 20 percentage points |
-| 100 | 10 points |
-| 1,000 | 3 points |
+| Visits | Give or take | Rounded to the nearest |
+|-|-|-|
+| 30 to 99 | 20 percentage points | 5% |
+| 100 to 999 | 10 points | 5% |
+| 1,000 or more | 3 points | 1% |
 
 So with 30 visits, "About 70%" means somewhere from 50% to 90%, and one time in ten not even that. Don't choose between two versions by a few points.
+
+Halves go up. Under 1,000 visits, the number of visitors is the rounded share of the visits, to the nearest whole one, so 79% of 30 is given as "About 80%" and 24. There are two exceptions:
+- An estimate that would round to 0% or 100% is given as it would be from 1,000 visits, since nearly everyone isn't everyone.
+- Rounding down stops at the share and the number who really finished the whole survey. If 47% did, an estimate of 47% is "About 47%", and not "About 45%".
+
+Figures that are counted, such as the charts and "against 47% now", aren't rounded to 5%, and have no margin.
 
 Unticking a question never lowers the figure. Where luck would make it drop, it is held up, so with few visits it tends to be a few points too high, and several versions may show the same figure. More visits cure that. They don't help if a question only puts people off at certain positions, or after a certain other question, since the estimate takes a question to be equally off-putting wherever it comes. With one that loses 80% only when it's first, a version of two questions is given 77% where 58% would finish. And if a position was only ever reached at questions that nobody answers, it's taken to be no more tiring than the one before.
 
@@ -70,14 +76,17 @@ The proofs take Stet's store at its word, and say nothing of a call that panics.
 - There's a verdict from the 30th visit on, and none before. It only blames a question, the length or the start if the rate that it blames has five walk-aways and is 1.3 times the one that it was compared with. For a question, that's its own rate, and for the start it's the second position's. Working out the other rates, and that a real cause is ever named, are only tested.
 - The length is never blamed unless at least five visitors walked away at the third position or later. When the start is named, the first screen isn't, and any tiring is said to begin at the fourth position or later.
 - There's an estimate exactly when there have been 30 visits, someone got to the version's last position, and someone was shown each of its questions. So after 30 visits, every version has one if anyone has finished.
-- An estimate is never over 100%, or below the share who really finished the whole survey. Unticking a question never lowers it, or takes it away while any are ticked.
+- An estimate is never over 100%, or below the share who really finished the whole survey. Unticking a question never lowers it, or takes it away while any are ticked. That all holds once it's rounded, too.
+- Every estimate has the margin in the table above, for the visits that it was worked out from.
+- Rounding to 5% moves an estimate by no more than about 2.5 points, never to 0% or 100%, and isn't done from 1,000 visits on. Below that, its number of visitors is at least those who finished, and at most all of them.
 
 ## What's checked as it runs
 - Before each change is saved: that only an evaluator or an admin sets someone else's name, that an entry has a survey and any visit that it names, and that a new visit fits its survey. It's proved that all saved visits then do, which the figures' proofs rest on.
 - When a new release first starts: that every saved visit fits its survey, every entry has its survey and its visit, and every saved answer has a visit and fits its question. If not, it doesn't start, and its log names the row.
 
 ## What's only tested
-- The rest of the page, including how it rounds and shows each figure, and that it never shows one visitor's typing to the next or keeps it on the device.
+- That an estimate lands on a multiple of 5% with halves going up, that its number of visitors is that share of the visits, and that unticking never lowers that number.
+- The rest of the page, including how it prints each figure and margin, that the tabs fit a phone, and that it never shows one visitor's typing to the next or keeps it on the device.
 - Whether the verdict names the real cause, and how close the estimate is for a chosen set of questions. They're statistics, tested on simulated crowds whose reasons are known.
 - That each rate in a verdict's sentences can be worked out from the charts.
 - The answers' totals, the list of written answers and the spreadsheet, including what they do with visits that are set aside.
@@ -89,7 +98,7 @@ The proofs take Stet's store at its word, and say nothing of a call that panics.
 
 ## Finding your way
 - src/state.stet has the saved data, src/rules.stet its rules, and src/access.stet who may see what. src/gallery.stet is all of a survey that a visitor can call, and src/privacy.stet proves that it gives no answer away. src/entries.stet makes and undoes entries, src/covering.stet finds the visits that they set aside, and src/counting.stet fetches the tally of the rest.
-- share/ has the plain logic: `trail` rotates, `tally` counts, `diagnosis` gives the verdict and `forecast` the estimate.
+- share/ has the plain logic: `trail` rotates, `tally` counts, `diagnosis` gives the verdict, `forecast` the estimate, and `rough_figure` its rounding and its margin.
 - site/src/ has a file for each screen.
 - proofs/found/ is written by `stet prove`, and saves it some long searches.
 
