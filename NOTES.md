@@ -105,9 +105,6 @@ Roughness:
   have been 0."
 - When the clocks go back, a From or a To in the repeated hour means its first time round. One in
   the hour that's skipped when they go forward moves on by that hour.
-- Under 1,000 visits, an estimate is given to the nearest 5%, and its number of visitors is that
-  share of the visits, both with halves going up. It isn't rounded to 0% or 100%, or to below the
-  share who really finished.
 - On a phone that's 360 pixels wide, all five of a survey's tabs are in view.
 - The verdict and the estimate wait for 30 visits that aren't set aside. A cause needs five
   walk-aways, a rate 1.3 times the usual one, and more of a difference than luck explains. "The
