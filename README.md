@@ -49,7 +49,7 @@ Figures that are counted, such as the charts and "against 47% now", aren't round
 Unticking a question never lowers the figure. Where luck would make it drop, it is held up, so with few visits it tends to be a few points too high, and several versions may show the same figure. More visits cure that. They don't help if a question only puts people off at certain positions, or after a certain other question, since the estimate takes a question to be equally off-putting wherever it comes. With one that loses 80% only when it's first, a version of two questions is given 77% where 58% would finish. And if a position was only ever reached at questions that nobody answers, it's taken to be no more tiring than the one before.
 
 ## What's proved
-The proofs take Stet's store at its word, and say nothing of a call that panics.
+The proofs take Stet's store at its word, and say nothing of a call that panics. They cover what's saved, sent and worked out. What the page then shows is only tested.
 
 **Saved data.** These hold for every mutation and job, and are checked again before each change is saved:
 - Only an evaluator or an admin changes a survey. Once it has had a visitor, its questions don't change and it isn't deleted.
@@ -61,9 +61,10 @@ The proofs take Stet's store at its word, and say nothing of a call that panics.
 
 **A visitor's calls.**
 - The app refuses to begin a visit only if the survey isn't open, someone is signed in on the device, or 200 visits have begun in the last minute. A live visit can always stay, leave, or give an answer that fits the question showing. The server's own limits come before that, such as the one on calls from one address.
-- The answer that's saved is the one that was given. The question that a visitor is sent is the one that they'd count against, and the time limit is their survey's. Leaving ends their own visit, and none of their calls changes anyone else's.
+- The answer that's saved is the one that the page sent. Leaving ends a visitor's own visit, and none of their calls changes anyone else's.
+- A visitor is sent their survey's time limit, and the question that they'd count against if they left. Here and below, that's the question that's "showing", even if a lost reply means that they never saw it.
 - No reply or refusal from the five calls in src/gallery.stet depends on a saved answer, or on an entry. That leaves out how long a reply takes. Only one function can give out a saved answer, and it takes a signed-in user.
-- No handler of the gallery's screen writes to the browser's storage.
+- The gallery screen's own code never uses the browser's storage. Stet can store typing by itself, and that it stores none here is only tested.
 
 **The figures,** as the server sends them to the results and to the list of surveys:
 - A visit is set aside exactly when an entry of its survey names it, or has a stretch that it began in. It's then counted as set aside, and in no other figure.
@@ -72,13 +73,15 @@ The proofs take Stet's store at its word, and say nothing of a call that panics.
 - A walk-away counts against the question, the position and the cell of the grid that were showing, and no other. What a visitor never reached is left out of its counts, and a length's count is of those who answered at least that many.
 - The grid's rows and columns add up to the two charts. A rate is those who quit over those who reached it, from 0% to 100%, and there's none if nobody reached it.
 
-**The verdict and the estimate,** for which only the visits that aren't set aside count.
-- There's a verdict from the 30th visit on, and none before. It only blames a question, the length or the start if the rate that it blames has five walk-aways and is 1.3 times the one that it was compared with. For a question, that's its own rate, and for the start it's the second position's. Working out the other rates, and that a real cause is ever named, are only tested.
+**The verdict and the estimate,** for which only the visits that aren't set aside count. These are limits on what they may say. It isn't proved that a verdict is right, or that an estimate is within its margin.
+- There's a verdict from the 30th visit on, and none before.
+- A question, the length or the start is only blamed on at least five walk-aways, at a rate at least 1.3 times the one that it's compared with. The rate that's blamed is the question's own, or for the start the second position's. Working out the length's rate, and each rate that's compared with, is only tested.
 - The length is never blamed unless at least five visitors walked away at the third position or later. When the start is named, the first screen isn't, and any tiring is said to begin at the fourth position or later.
 - There's an estimate exactly when there have been 30 visits, someone got to the version's last position, and someone was shown each of its questions. So after 30 visits, every version has one if anyone has finished.
-- An estimate is never over 100%, or below the share who really finished the whole survey. Unticking a question never lowers it, or takes it away while any are ticked. That all holds once it's rounded, too.
-- Every estimate has the margin in the table above, for the visits that it was worked out from.
-- Rounding to 5% moves an estimate by no more than about 2.5 points, never to 0% or 100%, and isn't done from 1,000 visits on. Below that, its number of visitors is at least those who finished, and at most all of them.
+- An estimated share, rounded or not, is never over 100%, or below the share who really finished the whole survey. Unticking a question never lowers it, or takes it away while any are ticked.
+- Every estimate is labeled with the margin that the table above gives for its number of visits.
+- Rounding to 5% moves an estimate by at most about 2.5 points, and isn't done from 1,000 visits on. It never turns an estimate into 0% or 100%, though one can be 0% or 100% to begin with.
+- Under 1,000 visits, the estimated number of visitors is at least those who finished, and at most all of them.
 
 ## What's checked as it runs
 - Before each change is saved: that only an evaluator or an admin sets someone else's name, that an entry has a survey and any visit that it names, and that a new visit fits its survey. It's proved that all saved visits then do, which the figures' proofs rest on.
@@ -87,7 +90,7 @@ The proofs take Stet's store at its word, and say nothing of a call that panics.
 ## What's only tested
 - That an estimate lands on a multiple of 5% with halves going up, that its number of visitors is that share of the visits, and that unticking never lowers that number.
 - The rest of the page, including how it prints each figure and margin, that the tabs fit a phone, and that it never shows one visitor's typing to the next or keeps it on the device.
-- Whether the verdict names the real cause, and how close the estimate is for a chosen set of questions. They're statistics, tested on simulated crowds whose reasons are known.
+- Whether the verdict names the real cause, and how close the estimate is for a chosen set of questions. They're statistics, tested on simulated crowds whose reasons are known. The margins are only tested on crowds with at most one bad question. With two that put most people off, an estimate can be far outside its margin, as REVIEWS.md shows.
 - That each rate in a verdict's sentences can be worked out from the charts.
 - The answers' totals, the list of written answers and the spreadsheet, including what they do with visits that are set aside.
 - The Visits tab: its list, each visit's reasons, how many each entry covers, and time zones.
