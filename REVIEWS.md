@@ -39,3 +39,43 @@ README.md or NOTES.md names the first four.
 - **A lost reply counts against a question that was never shown.** If the network drops the replies to Start, the visitor sees only the welcome, and is a walk-away at A. SPEC.md counts a session only against the question that it was showing.
 - **Several bad questions can hide one another early on.** With six questions and `10` 21 times, B, D and F lose 100% and the rest 0%, yet the verdict is "No one cause stands out".
 - **A newcomer can read what the last visitor typed and didn't send,** until that visit expires, by pressing "Yes, keep going". It's still the same session, so SPEC.md allows it.
+
+## 2027-01-09, at 26191c6
+
+**Tried,** where the review above didn't, on the built server and in Chromium: invitations, and two admins demoting each other at once; two evaluators in one draft; dragging, rewording, copying and deleting; paging, searching and removing written answers; odd text in the spreadsheet; a phone keyboard's unfinished word; a killed and a frozen server under an open tablet; upgrading from 0cb93db during a visit; the longest texts at 360 pixels; printing; and visitors answering while three staff search 20,000 visits. I also ran the verdict on 17 kinds of made-up crowd and the estimate on crowds with one bad question or none, with 2 to 12 questions. No answer was leaked or lost. Releases, backups and real mail weren't tried.
+
+Crowds are written as above. The two bugs above haven't been fixed yet, and these are besides them.
+
+### Bugs
+
+**1. When most visitors leave at the first screen, the estimate can say that everyone would finish.** No question has to be bad. In each of these the verdict is "It's the first screen", and the margin is 20 points:
+
+| Questions | Crowd | Ticked | Answered even one | The page says |
+|-|-|-|-|-|
+| 6 | `000020600000006000600060506060` | A, B and C | 8 of 30 | "About 100%", "30 of the 30" |
+| 6 | `603000006060000000000000000000` | A, B and C | 4 of 30 | "About 100%", "30 of the 30" |
+| 5 | `000000500000000000000000000000000000501000000000000500000000` | all but E | 4 of 60 | "About 100%", "60 of the 60" |
+
+The right answers are near 25%, 15% and 5%, since a shorter version still has a first screen. In the first row, 10 of the 15 who began at A, B or C left there. In the last, the four ticked questions each say that 73% to 80% leave. The chart just above the estimate contradicts it, and a curator is told that a cut would take 5% to 100%. README.md says that with few visits it tends to be "a few points too high".
+
+These crowds were picked from random ones. With 80% leaving at the first position and 5% at each later one, 19% would finish A and B. Of 200 such crowds of 30 visits:
+
+| Questions | Within the margin | Too high, on average, by |
+|-|-|-|
+| 6 | 81% | 14 points |
+| 8 | 64% | 21 points |
+| 12 | 33% | 35 points |
+
+With 12 questions and 60% leaving first, 67% were within it. By 1,000 visits it had gone in all of these.
+
+**2. A flood of long answers stops the spreadsheet from downloading, and setting the flood aside doesn't bring it back.** Open a survey of 12 written questions. Have 5,500 visitors answer each with 500 of 😀, set them all aside, and press **Download CSV**. The download fails, and the page says nothing. The server gives 507, "this needs more than a request's memory limit of 268435456 bytes: ask for less at a time", and there's no way to ask for less.
+
+It should download, as it does after 5,000 such visits, at 120 MB. README.md offers setting aside as the cure for false visits, and says that the spreadsheet keeps every row. It's the only export of the real visitors' answers, and what's left is to remove thousands of answers one by one. It takes 71,500 calls, and 28 minutes at 200 visits a minute, so README.md's limits let a stranger with the link do it from one address. It also fails after 20,000 visits whose 12 answers are 480 characters of ordinary text, though few museums would get those. I filled these surveys with an uncommitted copy that had no limit on visits a minute, and saw both failures in the committed program.
+
+### For the owner to decide
+- **The ticket's margins are too narrow for some crowds with one bad question, or none.** README.md reports nine in ten. With 12 questions, of which B loses 90% and the rest 4%, unticking B was within the margin in 66% of 200 crowds at 100 visits, and 70% at 1,000. With 12 that all lose 30%, A and B were within it in 63% at 1,000.
+- **A disabled admin's invitations still work.** Bo invites a second address of his own as an admin, and is then disabled. He opens the link, and is an admin again. People lists the invitation, but not who sent it.
+- **Choices such as `1-2`, `3-5` and `007` go into the spreadsheet unmarked,** as does a written `10/10`. `stet doc csv.ColumnFormat` says that a spreadsheet changes such cells, so ranges may turn into dates. There was no spreadsheet program here to see it in.
+- **An answer that's removed "for good" is still in the data folder.** It was there after the server stopped, and gone once it had started again. That matters if it was removed for its personal details.
+- **A crowd that leaves at random, but fast, is blamed on the first screen.** With three questions that lose 70% at every position, 95 of 100 crowds of 3,000 were. NOTES.md's two-thirds rule asks for that, and its rule 16 rules it out.
+- **Printing Walk-aways for 12 questions cuts off the grid's last position,** on upright Letter paper.
