@@ -431,11 +431,13 @@ fn add_eights(id: Str, first: Int, last: Int) {
   }
 }
 
+const letters: [Str] = ["A", "B", "C", "D", "E", "F"]
+
 fn estimate_shown(tab: BrowserTab) -> List<Text> { tab.texts(css(".estimate > :is(b, p)")) }
 
-// Ticks just these of A, B and C, and returns what the page then says.
+// Ticks just these letters, and returns what the page then says.
 fn estimate_for(tab: BrowserTab, ticked: Str) -> List<Text> {
-  for question in ["A", "B", "C"] {
+  for question in letters[..tab.count(css(".keep-list input"))] {
     box = css("input[aria-label={question}]")
     if tab.is_checked(box) != ticked.contains(question) { tab.click(box) }
   }
@@ -559,6 +561,43 @@ test "an estimate isn't rounded up to everyone, or down past those who finished"
     expect estimate_for(tab, "AB") == [
       "About 62%",
       "would finish, against 62% now. That's about 32 of the 52 so far.",
+      "Give or take 20 percentage points.",
+    ]
+  })
+}
+
+// A crowd has a digit for each visit, which is how many questions it answered.
+fn after_crowd(evaluator: TestClient, size: Size, crowd: Str) -> Text {
+  id = opened(evaluator, letters[..size])
+  for number, digit in crowd.bytes {
+    _ = visit_for(id, digit.to_digit(10) else panic("it's a digit"))
+    if number % 200 == 199 { wait(61s) }
+  }
+
+  id
+}
+
+test "a shorter version still has a first screen" with test_tabs {
+  play(() => {
+    admin = signed_in("admin")
+    id = after_crowd(admin, 6, "000020600000006000600060506060")
+    expect estimate_for(admin.open_tab("/surveys/{id}/shorter"), "ABC") == [
+      "About 25%",
+      "would finish, against 20% now. That's about 8 of the 30 so far.",
+      "Give or take 20 percentage points.",
+    ]
+  })
+}
+
+test "those who left at ticked questions aren't said to finish" with test_tabs {
+  play(() => {
+    admin = signed_in("admin")
+
+    // Visits 2 and 29 left at B and E, and never saw D.
+    id = after_crowd(admin, 6, "601656666056366056666066656606")
+    expect estimate_for(admin.open_tab("/surveys/{id}/shorter"), "ABCEF") == [
+      "About 90%",
+      "would finish, against 63% now. That's about 27 of the 30 so far.",
       "Give or take 20 percentage points.",
     ]
   })
