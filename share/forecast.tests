@@ -180,3 +180,29 @@ test "nine estimates in ten are within a margin that narrows with more visits" {
   expect estimates >= 230 and close * 10 >= estimates * 9
   expect close_as_shown * 10 >= estimates * 9
 }
+
+// Of the estimates that 200 made-up crowds are given, how many in 100 are within their margin.
+fn percent_within_margin(
+  size: QuestionCount,
+  visits: Int,
+  kept: [Size],
+  chance: fn(Size, Size) -> F64,
+) -> Int {
+  figures = List
+    .filled_by(200, seed => made_up_tally(size, visits, seed, chance))
+    .filter_map(tally => rough_figure(tally, kept))
+  expect figures.size >= 100
+
+  truth = true_share(kept, chance)
+  100 * figures.count(it => (it.share - truth).abs() * 100.0 <= F64(it.margin)) / figures.size
+}
+
+test "the margin holds however many leave at the first screen" {
+  set_time_limit(2m)
+  (size, leaving) = (each(6, 8, 12), each(0.2, 0.4, 0.6, 0.8))
+  within = percent_within_margin(size, 30, [0, 1], (_, position) => {
+    if position == 0 { leaving } else { 0.05 }
+  })
+
+  expect within >= 90
+}

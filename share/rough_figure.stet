@@ -1,6 +1,7 @@
 // The estimate for a shorter version as curators read it, which should look as rough as it is.
 import ./forecast { are_among, fewer_is_never_worse, finishing_share }
-import ./tally { Tally }
+import ./tally { Group, left_having_seen_only, Tally, visits_where }
+import ./trail { QuestionCount }
 
 // The share who would finish, how many of the visits so far that is, and how many percentage points
 // it may be out by.
@@ -34,6 +35,16 @@ pub fn rough_figure(tally: Tally, kept: [Size]) -> Figure? {
   }
 
   rounded(try finishing_share(tally, kept), tally.finished, tally.visits)
+}
+
+// Nobody who walked away having been shown only ticked questions is said to finish.
+pub proof fn counts_nobody_who_would_leave(size: QuestionCount, groups: [Group], kept: [Size]) {
+  require groups.all(group => group.trail.size == size) and are_among(kept, size)
+
+  spec the_rest = visits_where(groups, trail => not left_having_seen_only(trail, kept))
+  claim if Tally.of(size, groups) returns tally and rough_figure(tally, kept) returns some(figure) {
+    figure.visitors <= the_rest and figure.share <= F64(the_rest) / F64(tally.visits)
+  }
 }
 
 // Unticking questions never lowers the share, even once it's rounded.

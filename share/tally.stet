@@ -161,6 +161,14 @@ spec fn was_shown_last(trail: Trail, question: Int) -> Bool {
   trail.answered < trail.size and asked_at(trail, trail.answered) == question
 }
 
+// Such a visitor would have left a version that had just these questions, too.
+pub spec fn left_having_seen_only(trail: Trail, questions: [Size]) -> Bool {
+  trail.answered < trail.size
+    and every position in 0..=trail.answered {
+      any question in questions { question == asked_at(trail, position) }
+    }
+}
+
 // Both lists hold the same visits, however those are grouped or ordered.
 pub spec fn same_visits(a: [Group], b: [Group]) -> Bool {
   every trail: Trail {
