@@ -603,6 +603,65 @@ test "those who left at ticked questions aren't said to finish" with test_tabs {
   })
 }
 
+// Everyone answers A and C, and leaves on reaching B or D. But the first few who begin at B answer
+// this many questions.
+fn put_off_by_two(visits: Int, odd_ones: Int, answered: Int) -> Text {
+  List
+    .filled_by(visits, number => {
+      if number % 4 == 1 and number / 4 < odd_ones { "{answered}" } else { "{1 - number % 2}" }
+    })
+    .join("")
+}
+
+fn too_few(count: Int) -> List<Text> {
+  [
+    "An estimate needs at least 5 visitors who answered this many questions. There have been {count}.",
+  ]
+}
+
+test "there's no estimate until five visitors have answered that many questions" with test_tabs {
+  set_time_limit(3m)
+  play(() => {
+    admin = signed_in("admin")
+    (size, crowd, ticked, count) = each(
+      (6, Text("603000006060000000000000000000"), "ABC", 4),
+      (6, "230" + "210".repeat(9), "ABDE", 0),
+      (4, put_off_by_two(1_000, 1, 1), "AC", 0),
+    )
+
+    tab = admin.open_tab("/surveys/{after_crowd(admin, size, crowd)}/shorter")
+    expect estimate_for(tab, ticked) == too_few(count)
+  })
+}
+
+test "two questions that put most people off don't count against the others" with test_tabs {
+  set_time_limit(3m)
+  play(() => {
+    admin = signed_in("admin")
+    id = after_crowd(admin, 4, put_off_by_two(1_000, 25, 2))
+    expect estimate_for(admin.open_tab("/surveys/{id}/shorter"), "AC") == [
+      "About 100%",
+      "would finish, against 0% now. That's about 1000 of the 1000 so far.",
+      "Give or take 3 percentage points.",
+    ]
+  })
+}
+
+test "an open screen's estimate goes when only four of those who got that far count"
+    with test_tabs {
+  set_time_limit(2m)
+  play(() => {
+    admin = signed_in("admin")
+    id = after_crowd(admin, 4, put_off_by_two(200, 5, 2))
+    tab = admin.open_tab("/surveys/{id}/shorter")
+    expect estimate_for(tab, "AC")[0] == "About 100%"
+    _ = set_visit_aside(admin, id, 2)
+    wait(5s)
+    expect estimate_shown(tab) == too_few(4)
+    expect estimate_for(tab, "A")[0] == "About 100%"
+  })
+}
+
 test "the example opens with a rounded estimate and its margin" with test_tabs {
   play(() => {
     expect estimate_shown(invited("cy").0.open_tab("/example")) == [
