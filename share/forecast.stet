@@ -7,7 +7,7 @@
 // Luck can push a factor above 1, as if a question kept people from leaving. So a version is given
 // the best figure of any that has all of its questions, including the whole survey's counted one.
 import ./diagnosis { min_visits }
-import ./tally { crowd_only_thins, finishers_reach_all, Group, Rate, Tally }
+import ./tally { crowd_only_thins, finishers_reach_all, Group, Rate, Tally, visits_where }
 import ./trail { QuestionCount }
 
 const fitting_rounds = 50
@@ -49,6 +49,15 @@ pub proof fn fewer_is_never_worse(tally: Tally, kept: [Size], fewer: [Size]) {
   claim if finishing_share(tally, kept) is some(before)
       and finishing_share(tally, fewer) is some(after) {
     after >= before
+  }
+}
+
+// No figure is a guess from fewer than five visitors who really answered that many questions.
+pub proof fn rests_on_five_visitors(size: QuestionCount, groups: [Group], kept: [Size]) {
+  require are_among(kept, size)
+
+  claim if Tally.of(size, groups) returns tally and finishing_share(tally, kept) returns some(_) {
+    visits_where(groups, trail => trail.answered >= kept.size) >= 5
   }
 }
 

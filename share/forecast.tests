@@ -206,3 +206,15 @@ test "the margin holds however many leave at the first screen" {
 
   expect within >= 90
 }
+
+test "two questions that put most people off don't count against those that lose nobody" {
+  set_time_limit(3m)
+  (size, first_bad, second_bad) = each((4, 1, 3), (4, 2, 3), (6, 2, 5), (6, 0, 1))
+  (visits, leaving) = (each(200, 1_000), each(0.6, 0.8, 0.9))
+  kept = List.filled_by(size, it => Size(it)).filter(it => it != first_bad and it != second_bad)
+  within = percent_within_margin(size, visits, kept, (question, _) => {
+    if kept.has(question) { 0.0 } else { leaving }
+  })
+
+  expect within >= 90
+}
