@@ -10,18 +10,21 @@ import ./diagnosis { min_visits }
 import ./tally { crowd_only_thins, finishers_reach_all, Group, Rate, Tally, visits_where }
 import ./trail { QuestionCount }
 
+// How many visitors have to have answered as many questions as a version has.
+pub const min_answerers = 5
+
 const fitting_rounds = 50
 
 // `kept` has each question at most once. Gives none if too little has been seen to go on.
 pub fn finishing_share(tally: Tally, kept: [Size]) -> F64? {
   require are_among(kept, tally.size())
 
-  // It takes 30 visits, someone who got as far as the last position, and someone who was shown each
-  // question.
+  // It takes 30 visits, five visitors who answered this many questions, and someone who was shown
+  // each of them.
   claim (result is not none)
     == (tally.visits >= 30
       and kept.size > 0
-      and tally.by_position[kept.size - 1].reached != 0
+      and tally.would_finish[kept.size - 1] >= 5
       and every question in kept { tally.by_question[question].reached != 0 })
 
   claim if result is some(share) { 0.0 <= share <= 1.0 }
@@ -30,7 +33,7 @@ pub fn finishing_share(tally: Tally, kept: [Size]) -> F64? {
   claim if result is some(share) { share >= F64(tally.finished) / F64(tally.visits) }
 
   if tally.visits < min_visits or kept.is_empty() { return none }
-  if tally.by_position[kept.size - 1].reached == 0 { return none }
+  if tally.would_finish[kept.size - 1] < min_answerers { return none }
   if kept.any(question => tally.by_question[question].reached == 0) { return none }
 
   best_share(shorter_versions(tally), kept, F64(tally.finished) / F64(tally.visits))
@@ -80,14 +83,14 @@ pub proof fn fewer_still_has_a_figure(
   crowd_only_thins(size, groups, fewer.size - 1, kept.size - 1)
 }
 
-// After 30 visits, one visitor who finished is enough for every version to have a figure.
-pub proof fn one_finisher_is_enough(size: QuestionCount, groups: [Group], kept: [Size]) {
+// After 30 visits, five visitors who finished are enough for every version to have a figure.
+pub proof fn five_finishers_are_enough(size: QuestionCount, groups: [Group], kept: [Size]) {
   require groups.all(group => group.trail.size == size)
   require kept.size > 0 and are_among(kept, size)
 
   claim if Tally.of(size, groups) returns tally
       and tally.visits >= 30
-      and tally.finished > 0
+      and tally.finished >= 5
       and finishing_share(tally, kept) returns figure {
     figure is not none
   }
@@ -135,19 +138,7 @@ fn fitted_factors(tally: Tally) -> (List<F64>, List<F64>) {
     by_position = columns.map(column => factor(column, by_question))
   }
 
-  for position in 1..tally.size() {
-    if is_hidden(tally, position) { by_position[position] = by_position[position - 1] }
-  }
-
   (by_question, by_position)
-}
-
-// Whether all who got this far were shown a question that nobody answers anywhere. Their leaving
-// then says nothing about the position, so it's taken to be like the one before.
-fn is_hidden(tally: Tally, position: Size) -> Bool {
-  tally.by_position[position].reached > 0 and tally.cells.all(row => {
-    row[position].reached == 0 or row.all(cell => cell.quit == cell.reached)
-  })
 }
 
 // How many answered in these cells, as a multiple of what the other factors alone would predict.

@@ -45,7 +45,7 @@ fn expect_no_drop(tally: Tally, seed: Int) {
       expect before <= after <= 1.0
       (before, has_estimate) = (after, true)
     } else {
-      expect not has_estimate and tally.finished == 0
+      expect not has_estimate and tally.would_finish[kept.size - 1] < 5
     }
   }
 }

@@ -30,6 +30,7 @@ pub data Tally {
 }
   where 0 <= finished <= visits
     and by_position.size == by_question.size
+    and would_finish.size == by_question.size
     and cells.size == by_question.size
     and cells.all(row => row.size == by_question.size)
 
@@ -163,10 +164,9 @@ spec fn was_shown_last(trail: Trail, question: Int) -> Bool {
 
 // Such a visitor would have left a version that had just these questions, too.
 pub spec fn left_having_seen_only(trail: Trail, questions: [Size]) -> Bool {
-  trail.answered < trail.size
-    and every position in 0..=trail.answered {
-      any question in questions { question == asked_at(trail, position) }
-    }
+  trail.answered < trail.size and every position in 0..=trail.answered {
+    any question in questions { question == asked_at(trail, position) }
+  }
 }
 
 // Both lists hold the same visits, however those are grouped or ordered.

@@ -79,20 +79,20 @@ proof fn sorts_into<T: Exact>(
   if bins.size > 0 { sorts_into(bins[..bins.size - 1], amount, groups, bin_of) }
 }
 
-// Nobody gets to a position without passing the ones before it.
+// Nobody answers at a position without answering at the ones before it.
 pub proof fn crowd_only_thins(size: QuestionCount, groups: [Group], earlier: Size, later: Size) {
   require earlier <= later < size
 
   spec tally = Tally.of(size, groups)
-  claim 0 <= tally.by_position[later].reached <= tally.by_position[earlier].reached
+  claim 0 <= tally.would_finish[later] <= tally.would_finish[earlier]
 }
 
-// Whoever finished was shown every question, and got to every position.
+// Whoever finished was shown every question, and answered at every position.
 pub proof fn finishers_reach_all(size: QuestionCount, groups: [Group]) {
   require groups.all(group => group.trail.size == size)
 
   spec tally = Tally.of(size, groups)
-  claim every index in 0..size { tally.by_position[index].reached >= tally.finished }
+  claim every index in 0..size { tally.would_finish[index] >= tally.finished }
   claim every index in 0..size { tally.by_question[index].reached >= tally.finished }
 }
 

@@ -390,7 +390,7 @@ test "from the 30th visit, a question that loses everyone decides the estimate" 
   })
 }
 
-test "without the two questions that lose everyone, all would finish" with test_tabs {
+test "if two questions lose everyone, there's only an estimate for one question" with test_tabs {
   play(() => {
     admin = signed_in("admin")
     id = opened(admin, ["Age?", "Budget?", "Comfy?", "Debts?"])
@@ -399,8 +399,8 @@ test "without the two questions that lose everyone, all would finish" with test_
     for number in 0..40 { _ = visit_for(id, [1, 0][number % 2]) }
     tab = admin.open_tab("/surveys/{id}/shorter")
     expect not tab.is_checked("Budget?") and not tab.is_checked("Debts?")
-    expect tab.texts(css(".estimate b")) == ["About 100%"]
-    expect figure_for(tab, ["Age?", "Budget?"]) == 0
+    expect estimate_shown(tab) == too_few(0)
+    expect figure_for(tab, ["Age?"]) == 100 and figure_for(tab, ["Budget?"]) == 0
   })
 }
 
@@ -631,6 +631,16 @@ test "there's no estimate until five visitors have answered that many questions"
 
     tab = admin.open_tab("/surveys/{after_crowd(admin, size, crowd)}/shorter")
     expect estimate_for(tab, ticked) == too_few(count)
+  })
+}
+
+test "there's no estimate for a question that no visit that counts was shown" with test_tabs {
+  play(() => {
+    admin = signed_in("admin")
+    id = after_crowd(admin, 3, "100".repeat(15))
+    for round in 1..=15 { _ = set_visit_aside(admin, id, 3 * round) }
+    expect estimate_for(admin.open_tab("/surveys/{id}/shorter"), "C")
+      == ["Nobody has got that far, so there's nothing to estimate from."]
   })
 }
 

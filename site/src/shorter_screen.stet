@@ -1,5 +1,6 @@
 // How many visitors would finish a shorter version of a survey.
 import ../../share/diagnosis { diagnose, min_visits }
+import ../../share/forecast { min_answerers }
 import ../../share/rough_figure { rough_figure }
 import ../../share/tally { Tally }
 import ../../share/wording { min_questions, Question }
@@ -123,6 +124,10 @@ view Estimate(tally: Tally, kept: [Size], set_aside: Int) {
   } else if tally.visits < min_visits {
     <p>
       "An estimate needs at least {min_visits} visits. {visits_so_far(tally.visits, set_aside)}"
+    </p>
+  } else if tally.would_finish[kept.size - 1] < min_answerers {
+    <p>
+      "An estimate needs at least {min_answerers} visitors who answered this many questions. There have been {tally.would_finish[kept.size - 1]}."
     </p>
   } else {
     <p>"Nobody has got that far, so there's nothing to estimate from."</p>
