@@ -1,11 +1,10 @@
 // Estimates how many visitors would finish a survey that kept only some of its questions.
 //
 // A visitor is taken to have two separate reasons to leave: the question, and how far in they are.
-// So the chance of answering is a factor for the question times a factor for the position. The
-// factors are fitted to what visitors did, by adjusting each set in turn to suit the other.
-//
-// Luck can push a factor above 1, as if a question kept people from leaving. So a version is given
-// the best figure of any that has all of its questions, including the whole survey's counted one.
+// So the chance of answering is a chance of getting past the question, times one of getting past
+// the position. They're fitted to make what visitors did likeliest, by adjusting each set in turn
+// to suit the other. No chance is over 1, so no question can seem to win back those whom a position
+// loses, and no position those whom a question does.
 import ./diagnosis { min_visits }
 import ./tally { crowd_only_thins, finishers_reach_all, Group, Rate, Tally, visits_where }
 import ./trail { QuestionCount }
@@ -14,6 +13,8 @@ import ./trail { QuestionCount }
 pub const min_answerers = 5
 
 const fitting_rounds = 50
+
+type Chance = F64 where 0.0 <= it <= 1.0
 
 // `kept` has each question at most once. Gives none if too little has been seen to go on.
 pub fn finishing_share(tally: Tally, kept: [Size]) -> F64? {
@@ -36,7 +37,7 @@ pub fn finishing_share(tally: Tally, kept: [Size]) -> F64? {
   if tally.would_finish[kept.size - 1] < min_answerers { return none }
   if kept.any(question => tally.by_question[question].reached == 0) { return none }
 
-  best_share(shorter_versions(tally), kept, F64(tally.finished) / F64(tally.visits))
+  max(product(hurdles(tally, kept)), F64(tally.finished) / F64(tally.visits))
 }
 
 // Whether these could be some of the questions of a survey that has `size`.
@@ -53,6 +54,8 @@ pub proof fn fewer_is_never_worse(tally: Tally, kept: [Size], fewer: [Size]) {
       and finishing_share(tally, fewer) is some(after) {
     after >= before
   }
+
+  product_keeps_order(hurdles(tally, kept), hurdles(tally, fewer))
 }
 
 // No figure is a guess from fewer than five visitors who really answered that many questions.
@@ -98,52 +101,71 @@ pub proof fn five_finishers_are_enough(size: QuestionCount, groups: [Group], kep
   finishers_reach_all(size, groups)
 }
 
-// Some of a survey's questions, and the share who would finish them going by the factors alone.
-type Version { questions: List<Size>, share: F64 }
-  claim not (@share > 1.0)
+// The chance of getting past each question, and then each position. It's 1 for those that a version
+// with just these questions doesn't have.
+fn hurdles(tally: Tally, kept: [Size]) -> List<Chance> {
+  (by_question, by_position) = fitted_chances(tally)
+  length = List.filled_by(tally.size(), question => Size(question)).count(it => kept.has(it))
+  List.filled_by(tally.size(), at => if kept.has(at) { by_question[at] } else { Chance(1.0) })
+    + List.filled_by(tally.size(), at => if at < length { by_position[at] } else { Chance(1.0) })
+}
 
-fn Version.has_all(self, kept: [Size]) -> Bool { kept.all(question => @questions.has(question)) }
+fn product(chances: [Chance]) -> Chance {
+  first = chances.first() else return 1.0
+  first * product(chances[1..])
+}
 
-fn best_share(versions: [Version], kept: [Size], counted: F64) -> F64 {
-  claim identical(result, counted)
-    or (result > counted and versions.any(it => it.has_all(kept) and it.share == result))
-  claim not versions.any(it => it.has_all(kept) and it.share > result)
+proof fn product_keeps_order(lower: [Chance], higher: [Chance]) {
+  require lower.size == higher.size and every at in 0..lower.size { lower[at] <= higher[at] }
 
-  var best = counted
-  for version in versions {
-    if version.has_all(kept) and version.share > best { best = version.share }
+  claim if product(lower) returns low and product(higher) returns high { low <= high }
+
+  if lower.size > 0 {
+    product_keeps_order(lower[1..], higher[1..])
+    multiplying_keeps_order(lower[0], higher[0], product(lower[1..]), product(higher[1..]))
   }
-
-  best
 }
 
-// Every choice of questions that leaves some out. Twelve questions have 4,095.
-fn shorter_versions(tally: Tally) -> List<Version> {
-  var choices: List<List<Size>> = [[]]
-  for question in 0..tally.size() { choices += choices.map(choice => choice + [question]) }
+proof fn multiplying_keeps_order(low: Chance, high: Chance, lower: Chance, higher: Chance) {
+  require low <= high and lower <= higher
 
-  (by_question, by_position) = fitted_factors(tally)
-  choices.filter(choice => choice.size < tally.size()).map(questions => {
-    var share = 1.0
-    for position, question in questions { share *= by_question[question] * by_position[position] }
-    Version { questions, share: min(share, 1.0) }
-  })
+  claim low * lower <= high * higher
 }
 
-fn fitted_factors(tally: Tally) -> (List<F64>, List<F64>) {
+fn fitted_chances(tally: Tally) -> (List<Chance>, List<Chance>) {
   columns = List.filled_by(tally.size(), position => tally.cells.map(row => row[position]))
-  var by_question = List.filled(tally.size(), 1.0), by_position = List.filled(tally.size(), 1.0)
+  var by_question = List.filled(tally.size(), Chance(1.0)), by_position = copy by_question
   for _ in 0..fitting_rounds {
-    by_question = tally.cells.map(row => factor(row, by_position))
-    by_position = columns.map(column => factor(column, by_question))
+    by_position = columns.map(column => likeliest_chance(column, by_question))
+    by_question = tally.cells.map(row => likeliest_chance(row, by_position))
   }
 
   (by_question, by_position)
 }
 
-// How many answered in these cells, as a multiple of what the other factors alone would predict.
-fn factor(cells: [Rate], other_factors: [F64]) -> F64 {
-  var predicted = 0.0
-  for at, cell in cells { predicted += F64(cell.reached) * other_factors[at] }
-  if predicted > 0.0 { F64(cells.sum(cell => cell.reached - cell.quit)) / predicted } else { 0.0 }
+// For one question's cells or one position's, given each cell's other chance. The higher the
+// chance, the more answers there'd be for as many walk-aways, so halving finds the one that fits.
+fn likeliest_chance(cells: [Rate], others: [Chance]) -> Chance {
+  answers = F64(cells.sum(cell => cell.reached - cell.quit))
+  if answers == 0.0 { return 0.0 }
+  if answers_expected(cells, others, 1.0) <= answers { return 1.0 }
+
+  var low: Chance = 0.0, high: Chance = 1.0
+  for _ in 0..40 {
+    middle: Chance = (low + high) / 2.0
+    if answers_expected(cells, others, middle) <= answers { low = middle } else { high = middle }
+  }
+
+  low
+}
+
+// Where three visitors in four stay, say, there are three answers for each walk-away.
+fn answers_expected(cells: [Rate], others: [Chance], chance: Chance) -> F64 {
+  var expected = 0.0
+  for at, cell in cells {
+    staying = chance * others[at]
+    if cell.quit > 0 { expected += F64(cell.quit) * staying / (1.0 - staying) }
+  }
+
+  expected
 }

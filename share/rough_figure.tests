@@ -8,7 +8,7 @@ test "under 1,000 visits, an estimate goes to the nearest 5%, and halves go up" 
 
 test "a half that the fitting leaves a hair short still goes up" {
   tally = made_up_tally(2, 80, 2988, (_, _) => 0.2)
-  expect finishing_share(tally, [0]) == 0.8749999999999999
+  expect finishing_share(tally, [0]) == 0.8749999999990905
   expect rough_figure(tally, [0]) is some(figure) and (figure.share, figure.visitors) == (0.9, 72)
 }
 

@@ -531,32 +531,38 @@ test "from the 1,000th visit, an estimate isn't rounded to 5%" with test_tabs {
     add_eights(id, 1_000, 1_000)
     wait(5s)
     expect estimate_shown(tab) == [
-      "About 62%",
-      "would finish, against 50% now. That's about 622 of the 1000 so far.",
+      "About 61%",
+      "would finish, against 50% now. That's about 609 of the 1000 so far.",
       "Give or take 3 percentage points.",
     ]
   })
 }
 
-test "an estimate isn't rounded up to everyone, or down past those who finished" with test_tabs {
+test "an estimate isn't rounded up to everyone" with test_tabs {
+  play(() => {
+    admin = signed_in("admin")
+
+    // One leaves at A, two leave on reaching B, and the rest finish.
+    id = after_crowd(admin, 3, "002" + "3".repeat(87))
+    expect estimate_for(admin.open_tab("/surveys/{id}/shorter"), "AC") == [
+      "About 98%",
+      "would finish, against 97% now. That's about 88 of the 90 so far.",
+      "Give or take 20 percentage points.",
+    ]
+  })
+}
+
+test "an estimate isn't rounded down past those who finished" with test_tabs {
   play(() => {
     admin = signed_in("admin")
     id = opened(admin, ["A", "B", "C"])
 
     // The first twenty leave on reaching B, and the rest finish.
-    for number in 0..50 {
+    for number in 0..52 {
       _ = visit_for(id, if number < 20 { [1, 0, 2][number % 3] } else { 3 })
     }
 
     tab = admin.open_tab("/surveys/{id}/shorter")
-    expect estimate_for(tab, "AC") == [
-      "About 99%",
-      "would finish, against 60% now. That's about 50 of the 50 so far.",
-      "Give or take 20 percentage points.",
-    ]
-
-    for _ in 0..2 { _ = visit_for(id, 3) }
-    wait(5s)
     expect estimate_for(tab, "ABC") == ["62%", "finish the survey as it is."]
     expect estimate_for(tab, "AB") == [
       "About 62%",
