@@ -6,7 +6,9 @@
 // to suit the other. No chance is over 1, so no question can seem to win back those whom a position
 // loses, and no position those whom a question does.
 import ./diagnosis { min_visits }
-import ./tally { crowd_only_thins, finishers_reach_all, Group, Rate, Tally, visits_where }
+import ./tally {
+  crowd_only_thins, fewer_rule_out_no_more, finishers_reach_all, Group, Rate, Tally, visits_where,
+}
 import ./trail { QuestionCount }
 
 // How many visitors have to have answered as many questions as a version has.
@@ -33,11 +35,15 @@ pub fn finishing_share(tally: Tally, kept: [Size]) -> F64? {
   // Those who finished the whole survey would have finished any part of it.
   claim if result is some(share) { share >= F64(tally.finished) / F64(tally.visits) }
 
+  // Those who left having been shown only its questions would have left it too.
+  claim if result is some(share) { share <= F64(tally.most_finishers(kept)) / F64(tally.visits) }
+
   if tally.visits < min_visits or kept.is_empty() { return none }
   if tally.would_finish[kept.size - 1] < min_answerers { return none }
   if kept.any(question => tally.by_question[question].reached == 0) { return none }
 
-  max(product(hurdles(tally, kept)), F64(tally.finished) / F64(tally.visits))
+  (least, most) = (F64(tally.finished), F64(tally.most_finishers(kept)))
+  F64(product(hurdles(tally, kept))).clamp(least / F64(tally.visits), most / F64(tally.visits))
 }
 
 // Whether these could be some of the questions of a survey that has `size`.
@@ -55,7 +61,17 @@ pub proof fn fewer_is_never_worse(tally: Tally, kept: [Size], fewer: [Size]) {
     after >= before
   }
 
+  fewer_rule_out_no_more(tally, kept, fewer)
   product_keeps_order(hurdles(tally, kept), hurdles(tally, fewer))
+  if tally.visits > 0 {
+    dividing_keeps_order(tally.most_finishers(kept), tally.most_finishers(fewer), tally.visits)
+  }
+}
+
+pub proof fn dividing_keeps_order(low: Int, high: Int, visits: Int) {
+  require 0 <= low <= high <= Int.max_value() and 0 < visits <= Int.max_value()
+
+  claim F64(low) / F64(visits) <= F64(high) / F64(visits)
 }
 
 // No figure is a guess from fewer than five visitors who really answered that many questions.
@@ -105,7 +121,7 @@ pub proof fn five_finishers_are_enough(size: QuestionCount, groups: [Group], kep
 // with just these questions doesn't have.
 fn hurdles(tally: Tally, kept: [Size]) -> List<Chance> {
   (by_question, by_position) = fitted_chances(tally)
-  length = List.filled_by(tally.size(), question => Size(question)).count(it => kept.has(it))
+  length = tally.indexes().count(it => kept.has(it))
   List.filled_by(tally.size(), at => if kept.has(at) { by_question[at] } else { Chance(1.0) })
     + List.filled_by(tally.size(), at => if at < length { by_position[at] } else { Chance(1.0) })
 }

@@ -3,7 +3,8 @@ import ./trail { QuestionCount }
 
 test "under 1,000 visits, an estimate goes to the nearest 5%, and halves go up" {
   (estimate, share) = each((0.79, 0.8), (0.62, 0.6), (0.6249, 0.6), (0.625, 0.65), (0.575, 0.6))
-  expect rounded(estimate, 0, each(30, 999)).share == share
+  visits = each(30, 999)
+  expect rounded(estimate, 0, visits, visits).share == share
 }
 
 test "a half that the fitting leaves a hair short still goes up" {
@@ -14,7 +15,7 @@ test "a half that the fitting leaves a hair short still goes up" {
 
 test "the visitors are the rounded share of the visits, and halves go up" {
   (estimate, visits, visitors) = each((0.84, 30, 26), (0.84, 99, 84), (0.34, 90, 32), (0.04, 30, 2))
-  expect rounded(estimate, 0, visits).visitors == visitors
+  expect rounded(estimate, 0, visits, visits).visitors == visitors
 }
 
 test "an estimate isn't rounded to nobody or everyone, or at all from 1,000 visits" {
@@ -31,7 +32,7 @@ test "an estimate isn't rounded to nobody or everyone, or at all from 1,000 visi
     (0.6224, 5_000_000, 0.6224, 3_112_000),
   )
 
-  figure = rounded(estimate, 0, visits)
+  figure = rounded(estimate, 0, visits, visits)
   expect (figure.share, figure.visitors) == (share, visitors)
 }
 
@@ -45,7 +46,21 @@ test "rounding down stops at those who really finished, and only where it would 
     (0.475, 235, 0.5, 250),
   )
 
-  figure = rounded(estimate, finished, 500)
+  figure = rounded(estimate, finished, 500, 500)
+  expect (figure.share, figure.visitors) == (share, visitors)
+}
+
+test "rounding up stops at those who could finish, and only where it would pass them" {
+  (estimate, most, share, visitors) = each(
+    (0.93, 465, 0.93, 465),
+    (0.926, 470, 0.94, 470),
+    (0.93, 474, 0.948, 474),
+    (0.93, 475, 0.95, 475),
+    (0.93, 476, 0.95, 475),
+    (0.924, 465, 0.9, 450),
+  )
+
+  figure = rounded(estimate, 0, most, 500)
   expect (figure.share, figure.visitors) == (share, visitors)
 }
 

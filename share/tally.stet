@@ -36,6 +36,40 @@ pub data Tally {
 
 pub fn Tally.size(self) -> Size { @by_question.size }
 
+// The most who could have finished a version with just these questions: those who did finish, and
+// those who had been shown some other question by the time they walked away.
+pub fn Tally.most_finishers(self, kept: [Size]) -> Int {
+  claim result >= @finished
+  claim result == @finished + @indexes().sum(position => @lost_at(kept, position))
+
+  @finished + @indexes().sum(position => @indexes().sum(first => @lost_from(kept, first, position)))
+}
+
+// One for each question, or for each position.
+pub fn Tally.indexes(self) -> List<Size> { List.filled_by(@size(), index => Size(index)) }
+
+// How many began at `first` and left at this position, having been shown a question that isn't
+// kept.
+fn Tally.lost_from(self, kept: [Size], first: Size, position: Size) -> Int {
+  require position < @size()
+
+  if shows_only(kept, @size(), first, position) { return 0 }
+  @cells[(first + position) % @size()][position].quit
+}
+
+fn shows_only(kept: [Size], size: Size, first: Size, position: Size) -> Bool {
+  require size > 0
+  claim result == every step in 0..=position {
+    any question in kept { question == (first + step) % size }
+  }
+
+  for step in 0..=position {
+    if not kept.has((first + step) % size) { return false }
+  }
+
+  true
+}
+
 pub fn Tally.of(size: QuestionCount, groups: [Group]) -> Tally {
   claim result.describes(size, groups)
 
@@ -139,6 +173,10 @@ pub spec fn Tally.describes(self, size: Int, groups: [Group]) -> Bool {
     and every index in 0..size {
       @would_finish[index] == visits_where(groups, trail => trail.answered >= index + 1)
     }
+}
+
+pub spec fn Tally.is_of(self, groups: [Group]) -> Bool {
+  @describes(@size(), groups) and groups.all(group => group.trail.size == @size())
 }
 
 pub spec fn visits_where(groups: [Group], includes: fn(Trail) -> Bool) -> Int {

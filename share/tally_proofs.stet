@@ -96,6 +96,108 @@ pub proof fn finishers_reach_all(size: QuestionCount, groups: [Group]) {
   claim every index in 0..size { tally.by_question[index].reached >= tally.finished }
 }
 
+// The most who could finish a version are all but those who left having seen only its questions.
+pub proof fn most_finishers_are_the_rest(tally: Tally, groups: [Group], kept: [Size]) {
+  require tally.is_of(groups)
+
+  claim tally.most_finishers(kept)
+    == tally.visits - visits_where(groups, trail => left_having_seen_only(trail, kept))
+
+  prove every position in 0..tally.size() {
+    tally.lost_at(kept, position)
+      == visits_where(groups, trail => lost_where(trail, kept) == position)
+  } by {
+    counts_lost_at(tally, groups, kept, position)
+  }
+
+  sorts_into(
+    tally.indexes().map(position => tally.lost_at(kept, position)),
+    lost => lost,
+    groups,
+    trail => lost_where(trail, kept),
+  )
+
+  spec lost = visits_where(groups, trail => 0 <= lost_where(trail, kept) < tally.size())
+  prove tally.most_finishers(kept) == tally.finished + lost
+  prove tally.visits
+    == tally.finished + lost + visits_where(groups, trail => left_having_seen_only(trail, kept))
+}
+
+spec fn Tally.lost_at(self, kept: [Size], position: Size) -> Int {
+  require position < @size()
+
+  @indexes().sum(first => @lost_from(kept, first, position))
+}
+
+// The position at which a visitor left, if they'd been shown a question that isn't kept.
+spec fn lost_where(trail: Trail, kept: [Size]) -> Int {
+  if trail.answered == trail.size or left_having_seen_only(trail, kept) {
+    -1
+  } else {
+    trail.answered
+  }
+}
+
+proof fn counts_lost_at(tally: Tally, groups: [Group], kept: [Size], position: Size) {
+  require tally.is_of(groups) and position < tally.size()
+
+  claim tally.lost_at(kept, position)
+    == visits_where(groups, trail => lost_where(trail, kept) == position)
+
+  prove every first in 0..tally.size() {
+    tally.lost_from(kept, first, position)
+      == visits_where(groups, trail => lost_where(trail, kept) == position and trail.first == first)
+  } by {
+    counts_lost_from(tally, groups, kept, first, position)
+  }
+
+  sorts_into(
+    tally.indexes().map(first => tally.lost_from(kept, first, position)),
+    lost => lost,
+    groups,
+    trail => {
+      if lost_where(trail, kept) == position { trail.first } else { -1 }
+    },
+  )
+}
+
+proof fn counts_lost_from(
+  tally: Tally,
+  groups: [Group],
+  kept: [Size],
+  first: Size,
+  position: Size,
+) {
+  require tally.is_of(groups) and first < tally.size() and position < tally.size()
+
+  claim tally.lost_from(kept, first, position)
+    == visits_where(groups, trail => lost_where(trail, kept) == position and trail.first == first)
+
+  prove every group in groups {
+    (lost_where(group.trail, kept) == position and group.trail.first == first)
+      == (was_shown_at(group.trail, (first + position) % tally.size(), position)
+        and position == group.trail.answered
+        and not shows_only(kept, tally.size(), first, position))
+  }
+}
+
+// Unticking questions never lowers the most who could finish.
+pub proof fn fewer_rule_out_no_more(tally: Tally, kept: [Size], fewer: [Size]) {
+  require fewer.all(question => kept.has(question))
+
+  claim tally.most_finishers(fewer) >= tally.most_finishers(kept)
+
+  prove every position in tally.indexes() {
+    tally.lost_at(fewer, position) >= tally.lost_at(kept, position)
+  } by {
+    sum_le(
+      tally.indexes(),
+      first => tally.lost_from(kept, first, position),
+      first => tally.lost_from(fewer, first, position),
+    )
+  }
+}
+
 // So a tally of groups is also the tally of their visits, taken one at a time.
 pub proof fn grouping_changes_nothing(tally: Tally, size: Int, a: [Group], b: [Group]) {
   require tally.describes(size, a) and same_visits(a, b)

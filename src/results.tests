@@ -678,6 +678,20 @@ test "an open screen's estimate goes when only four of those who got that far co
   })
 }
 
+test "an estimate isn't rounded up past those who could have finished" with test_tabs {
+  play(() => {
+    admin = signed_in("admin")
+
+    // One each leaves at A and B without having seen C, and one leaves at C.
+    id = after_crowd(admin, 3, "0032" + "3".repeat(26))
+    expect estimate_for(admin.open_tab("/surveys/{id}/shorter"), "AB") == [
+      "About 93%",
+      "would finish, against 90% now. That's about 28 of the 30 so far.",
+      "Give or take 20 percentage points.",
+    ]
+  })
+}
+
 test "the example opens with a rounded estimate and its margin" with test_tabs {
   play(() => {
     expect estimate_shown(invited("cy").0.open_tab("/example")) == [
