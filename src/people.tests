@@ -8,10 +8,27 @@ import ./roles { Role }
 
 // Returns someone whom the admin has invited, and their account's id.
 pub fn invited(name: Str, role: Role = :curator) -> (TestClient, Text) {
-  (admin, since) = (signed_in("admin"), checkpoint())
-  admin.send(Server.people.invite(name, "{name}@example.com", role))
-  anonymous().send(Server.reset.set_password(mailed_code(name, since), "a-password"))
+  admin = signed_in("admin")
+  expect accepts(link_from(admin, name, role))
   (signed_in(name), id_of(admin, name))
+}
+
+// Invites someone, and returns the code in their link.
+fn link_from(sender: TestClient, name: Str, role: Role = :curator) -> Text {
+  since = checkpoint()
+  sender.send(Server.people.invite(name, "{name}@example.com", role))
+  mailed_code(name, since)
+}
+
+// Returns false if the link is refused.
+fn accepts(code: Str) -> Bool {
+  reply = anonymous().post_call(Server.reset.set_password(code, "a-password"))
+  expect reply.status() == 200 or reply.contains("bad-link")
+  reply.status() == 200
+}
+
+fn names_listed(staff: TestClient) -> List<Text> {
+  staff.send(Server.people.list()).map(it => Text(it.email.cut('@').0)).sorted()
 }
 
 fn id_of(staff: TestClient, name: Str) -> Text {
@@ -55,5 +72,44 @@ test "an admin can disable another, even the first, but not themselves" with sce
     ann.send(Server.people.set_disabled(id_of(ann, "admin"), true))
     expect first.send(Server.people.list()) fails e and e.kind is :signed_out
     expect ann.send(Server.people.set_disabled(ann_id, true)) fails e and e.kind is :forbidden
+  })
+}
+
+test "disabling or demoting an admin withdraws the invitations that they last sent"
+    with scenarios, test_tabs {
+  play(() => {
+    (admin, (bo, _)) = (signed_in("admin"), invited("bo", :admin))
+    own_link = link_from(bo, "bo2", :admin)
+    expect accepts(link_from(bo, "cy"))
+    _ = link_from(bo, "di")
+    newer_link = link_from(admin, "di")
+
+    (ending, undoing) = each(
+      ("Disable bo@example.com", "Enable bo@example.com"),
+      ("Make bo@example.com evaluator", "Make bo@example.com admin"),
+    )
+
+    office = admin.open_tab("/people")
+    expect office.screen().contains("bo2@example.com")
+    for button in [ending, undoing] {
+      office.click(button)
+      expect not accepts(own_link)
+      expect not office.screen().contains("bo2@example.com")
+      expect names_listed(admin) == ["admin", "bo", "cy", "di"]
+    }
+
+    expect signed_in("cy").send(Server.account.my_name()) == "cy"
+    expect accepts(newer_link)
+    expect accepts(link_from(admin, "bo2"))
+    expect not signed_in("bo2").send(Server.account.is_evaluator())
+  })
+}
+
+test "an evaluator's invitation ends when they're disabled" with scenarios {
+  play(() => {
+    (admin, (eve, eve_id)) = (signed_in("admin"), invited("eve", :evaluator))
+    link = link_from(eve, "cy")
+    admin.send(Server.people.set_disabled(eve_id, true))
+    expect not accepts(link) and names_listed(admin) == ["admin", "eve"]
   })
 }
