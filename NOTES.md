@@ -76,6 +76,12 @@ Roughness:
     percentage points from 30 visits, 10 from 100, and 3 from 1,000. Nothing else has a margin.
 23. Only an estimate is rounded to 5%, and never a figure that's counted.
 
+Invitations:
+
+24. No invitation works once the person who last sent it has been disabled or demoted. It's withdrawn
+    then, and enabling or promoting them doesn't bring it back. That leaves out one that has been
+    accepted, and one from a release that didn't save its sender.
+
 ## Other rules that a user would notice
 - A visitor can't skip a question. An evaluator can offer "Rather not say" as a choice.
 - Each survey has its own time limit, from 30 seconds to 10 minutes without an answer or any typing.

@@ -10,7 +10,7 @@ An evaluator writes 2 to 12 questions and opens the survey on a tablet or by a l
 
 Sign in at http://127.0.0.1:8081. **Example** shows the results of a made-up survey. Invite curators and evaluators under **People**, and `stet run` prints their mail. To answer as a visitor, open a survey's gallery page in a private window, since it won't take answers where staff are signed in. `stet test` runs the tests, and needs Node 22.15 or later.
 
-Any admin can demote or disable any other. Anyone who has a gallery link can answer, as often as they like, up to a survey's 200 new visits a minute. No visit is ever deleted, but false ones can be set aside.
+Any admin can demote or disable any other. Disabling or demoting someone withdraws the unaccepted invitations that they were the last to send. Earlier releases didn't save who sent one, so look under **People** for any of those, and delete them by hand. Anyone who has a gallery link can answer, as often as they like, up to a survey's 200 new visits a minute. No visit is ever deleted, but false ones can be set aside.
 
 ## Setting visits aside
 A survey's **Visits** tab lists its visits for all staff, newest first, and can be narrowed to a stretch of time. There an evaluator or an admin can set aside one visit, or a stretch, with a reason of up to 100 characters. That makes an *entry*, which any of them can undo.
@@ -84,7 +84,7 @@ The proofs take Stet's store at its word, and say nothing of a call that panics.
 - Under 1,000 visits, the estimated number of visitors is at least those who finished, and at most all of them.
 
 ## What's checked as it runs
-- Before each change is saved: that only an evaluator or an admin sets someone else's name, that an entry has a survey and any visit that it names, and that a new visit fits its survey. It's proved that all saved visits then do, which the figures' proofs rest on.
+- Before each change is saved: that only an evaluator or an admin sets someone else's name, that an invitation says who really sent it, that an entry has a survey and any visit that it names, and that a new visit fits its survey. It's proved that all saved visits then do, which the figures' proofs rest on.
 - When a new release first starts: that every saved visit fits its survey, every entry has its survey and its visit, and every saved answer has a visit and fits its question. If not, it doesn't start, and its log names the row.
 
 ## What's only tested
@@ -96,6 +96,7 @@ The proofs take Stet's store at its word, and say nothing of a call that panics.
 - The Visits tab: its list, each visit's reasons, how many each entry covers, and time zones.
 - That an evaluator's valid changes to a survey are accepted, and saved as they were made.
 - Who may read what, and signing in. That no other call gives a visitor an answer is tested by comparing two runs that differ only in one.
+- That disabling or demoting someone withdraws their invitations, and no others.
 - That closing a survey doesn't end anyone's visit.
 - Expiry, lost replies, crashes and people acting at once. src/counting.tests compares the whole server with a plain list of visits and entries.
 

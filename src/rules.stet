@@ -6,6 +6,10 @@ import ../share/wording { Format }
 import ./state { State, VisitKey }
 import ./visit { Visit }
 
+pub fn invitations_name_their_sender(before: State, after: State, user_id: Str) -> Bool {
+  after.inviters.all_changes(before.inviters, (_, _, inviter) => inviter is none or inviter == user_id)
+}
+
 pub fn questions_are_fixed(before: State, after: State) -> Bool {
   after.surveys.all_changes(before.surveys, (id, old_survey, new_survey) => {
     previous = old_survey else return true

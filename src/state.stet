@@ -66,6 +66,8 @@ pub VisitIndexes is store.Indexes<VisitKey, Visit> {
 pub type State {
   // By user id. Show these to others, and not email addresses.
   pub names: store.Table<Text, UserName> = store.Table(),
+  // By user id, the id of whoever last invited them. Earlier releases didn't save that.
+  pub inviters: store.Table<Text, Text> = store.Table(),
   pub surveys: store.Table<Text, Survey> = store.Table(),  // by id
   pub visits: store.Table<VisitKey, Visit, store.InMemory, VisitIndexes> = store.Table(),
   pub answers: store.Table<AnswerKey, Private<Answer>> = store.Table(),
@@ -107,11 +109,16 @@ pub State is saved_state.Stored {
   // This runs after every change, whichever mutation or job made it. If a rule is broken, nothing
   // is saved, and each `proved require` shows that no change can break that one.
   fn rules(before: State, after: State, edit tx: saved_state.Tx) {
-    State { names, surveys, visits: _, answers: _, entries } = after
+    State { names, inviters: _, surveys, visits: _, answers: _, entries } = after
     is_evaluator = tx.role >= Role.evaluator.rank()
 
     only_own_name = names.all_changes(before.names, (member_id, _, _) => member_id == tx.user_id)
     tx.guard_rule("only an evaluator can set someone else's name", only_own_name or is_evaluator)
+
+    tx.guard_rule(
+      "an invitation says who really sent it",
+      rules.invitations_name_their_sender(before, after, tx.user_id),
+    )
 
     by_evaluator = surveys.all_changes(before.surveys, (_, _, _) => is_evaluator)
     kept_by_evaluator = tx.keeps_rule("only an evaluator can change a survey", by_evaluator)

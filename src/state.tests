@@ -65,6 +65,11 @@ test "only an evaluator can set someone else's name" {
   expect broken_rule(Role.evaluator, db => db.names.put("ann", "Ann")) == ""
 }
 
+test "an invitation says who really sent it" {
+  expect broken_rule(Role.admin, db => db.inviters.put("ann", "me")) == ""
+  expect broken_rule(Role.admin, db => db.inviters.put("ann", "eve")).contains("really sent it")
+}
+
 test "only an evaluator can change a survey" {
   expect broken_rule(Role.evaluator, db => db.surveys.put("new", sample_survey())) == ""
   expect broken_rule(db => db.surveys.put("new", sample_survey())).contains("change a survey")
