@@ -1,10 +1,14 @@
+import test_tabs
 import server/scenarios { anonymous }
+import ../share/wording { ScaleEnds, Wording }
 import ./account { signed_in }
-import ./answers { after_four_visits }
+import ./answers { after_four_visits, visit_saying }
 import ./entries { set_stretch_aside, set_visit_aside }
 import ./gallery { arrive }
 import ./main { play }
 import ./people { invited }
+import ./questions { drafted }
+import ./surveys { open_now }
 import ./visits { the_morning }
 
 test "a curator downloads a row for each visit, and a visitor can't" with scenarios {
@@ -42,5 +46,37 @@ test "the spreadsheet keeps the visits that are set aside, and ends with why" wi
     expect rows.map(row => row[..11].join("|")) == before.map(row => row[..11].join("|"))
     expect [1, 2, 60, 61, 75, 76].map(number => rows[number][11..].join("|"))
       == ["", "'=Me, \"testing\"", "", "School party", "School party", "School party; Outage"]
+  })
+}
+
+test "what a spreadsheet would turn into a date or another number is marked"
+    with scenarios, test_tabs {
+  play(() => {
+    admin = signed_in("admin")
+    id = drafted(admin, [])
+    for format in [Format.choice("1-2\n007\n12\nFamily"), :written, :scale(ScaleEnds {})] {
+      admin.send(Server.questions.add(id, Wording { prompt: "Well?", format }))
+    }
+
+    open_now(admin, id)
+    visit_saying(id, [:picked(0), :wrote("10/10"), :picked(3)])
+    visit_saying(id, [:wrote("lovely"), :picked(3), :picked(1)])
+    visit_saying(id, [:picked(0), :picked(2)])
+    visit_saying(id, [:picked(3)])
+    _ = set_visit_aside(admin, id, 4, "3-5")
+    rows = csv.rows(admin.get("/surveys/{id}/visits.csv").body, ',')
+    expect rows.map(row => "{row[0]}|{row[2..].join("|")}") == [
+      "Visit|First question|Answered|Outcome|Left at|A: Well?|B: Well?|C: Well?|Set aside",
+      "1|A|3|finished||'1-2|'10/10|4|",
+      "2|B|3|finished||'007|lovely|4|",
+      "3|C|2|walked away|B|12||1|",
+      "4|A|1|walked away|B|Family|||'3-5",
+    ]
+    expect rows[1..].all(row => row[1].starts_with("2027-03-01T09:"))
+
+    tab = admin.open_tab("/surveys/{id}/answers")
+    for shown in ["1-2", "007", "10/10"] {
+      expect tab.screen().contains(shown) and not tab.screen().contains("'{shown}")
+    }
   })
 }
