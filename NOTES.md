@@ -103,6 +103,9 @@ Invitations:
   back to being a draft if nobody has visited.
 - An open survey's questions are locked. Its title, welcome and time limit can always be changed.
 - Removing a written answer changes no rate.
+- In the spreadsheet, a choice, a written answer or a reason has a ' before it if it could run as a
+  formula, or be changed as a number: 1-2, 007, 10/10, 1.50, true, or a whole number of over 11
+  digits. Words aren't marked, even in "3 May". Nor are the first six columns.
 - A visit that's already set aside can be given another entry. Undoing an entry that someone else
   has just undone does nothing. Deleting a draft deletes its entries.
 - Entries are listed newest first, and Undo asks first. A new stretch starts as the one that the

@@ -10,6 +10,8 @@ import ./covering
 import ./state { database, State }
 import ./visit { Visit }
 
+const trail_headings: [Str] = ["Visit", "Began", "First question", "Answered", "Outcome", "Left at"]
+
 pub fn download(user: User, request: Request, id: Text) -> http.Response {
   database.read(request, db => sheets.download("visits.csv", sheet_of(db, user, id)))
 }
@@ -17,11 +19,12 @@ pub fn download(user: User, request: Request, id: Text) -> http.Response {
 fn sheet_of(db: State, user: User, survey_id: Str) -> csv.Writer {
   questions = access.survey(db, user, survey_id).questions catch _ { fail error.not_found() }
   answers = List.filled_by(questions.size, index => access.answers(db, user, survey_id, index))
-  var sheet = csv.Writer.for_people(',')
-  for heading in ["Visit", "Began", "First question", "Answered", "Outcome", "Left at"] {
-    sheet.write_cell(heading)
-  }
 
+  // People wrote what's in the later columns, so there a ' also keeps 1-2 from becoming a date.
+  formats = List.filled(trail_headings.size, csv.ColumnFormat.general)
+    + List.filled(questions.size + 1, csv.ColumnFormat.words)
+  var sheet = csv.Writer.for_people(',', formats)
+  for heading in trail_headings { sheet.write_cell(heading) }
   for index, question in questions {
     sheet.write_cell("{letter(index)}: {question.wording.prompt}")
   }
