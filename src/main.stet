@@ -22,11 +22,13 @@ import ./state { database }
 // invariants look inside one too, but only to see that it fits its question.
 claim never uses private_rows.read_as except [access.answers, state.State.invariants]
 
-fn main() {
+fn main() { serve(routes.config()) }
+
+fn serve(limits: http.Config) {
   system.private_file_modes()  // so that this machine's other users can't read what it saves
   host = settings.host("HOST") else "127.0.0.1"
   port = settings.port("PORT") else 8080
-  routes.config().validate(host)  // so that a bad setting stops it before it upgrades the data
+  limits.validate(host)  // so that a bad setting stops it before it upgrades the data
   var page = built_page.load()
   with saved_state.Store = database.open(state.store_options) {
     // After a deploy, a returning visitor then downloads only what has changed in the scripts.
@@ -39,7 +41,7 @@ fn main() {
       http.serve(
         host,
         port,
-        routes.config(),
+        limits,
         routes.identify,
         backend.error_response,
         store: database.upkeep(),

@@ -7,7 +7,10 @@ import ./state { State, VisitKey }
 import ./visit { Visit }
 
 pub fn invitations_name_their_sender(before: State, after: State, user_id: Str) -> Bool {
-  after.inviters.all_changes(before.inviters, (_, _, inviter) => inviter is none or inviter == user_id)
+  after.inviters.all_changes(
+    before.inviters,
+    (_, _, inviter) => inviter is none or inviter == user_id,
+  )
 }
 
 pub fn questions_are_fixed(before: State, after: State) -> Bool {

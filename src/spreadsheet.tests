@@ -1,15 +1,16 @@
 import test_tabs
-import server/scenarios { anonymous }
-import ../share/wording { ScaleEnds, Wording }
+import server/scenarios { TestClient, anonymous }
+import ../share/stretch { Stretch }
+import ../share/wording { Answer, Comment, ScaleEnds, Wording }
 import ./account { signed_in }
 import ./answers { after_four_visits, visit_saying }
 import ./entries { set_stretch_aside, set_visit_aside }
 import ./gallery { arrive }
-import ./main { play }
+import ./main { play, play_with_memory }
 import ./people { invited }
 import ./questions { drafted }
 import ./surveys { open_now }
-import ./visits { the_morning }
+import ./visits { at, the_morning }
 
 test "a curator downloads a row for each visit, and a visitor can't" with scenarios {
   play(() => {
@@ -78,5 +79,48 @@ test "what a spreadsheet would turn into a date or another number is marked"
     for shown in ["1-2", "007", "10/10"] {
       expect tab.screen().contains(shown) and not tab.screen().contains("'{shown}")
     }
+  })
+}
+
+const longest: Comment = "😀".repeat(500)
+
+// Opens a survey of twelve written questions, and has each visitor give the longest answers.
+fn after_flood(evaluator: TestClient, visits: Int) -> Text {
+  id = drafted(evaluator, [])
+  for _ in 0..12 {
+    evaluator.send(Server.questions.add(id, Wording { prompt: "Well?", format: :written }))
+  }
+
+  open_now(evaluator, id)
+  for _ in 0..visits { visit_saying(id, List.filled(12, Answer.wrote(longest))) }
+  id
+}
+
+fn expect_whole_flood(curator: TestClient, id: Str, visits: Int, reason: Str) {
+  reply = curator.get("/surveys/{id}/visits.csv")
+  expect reply.status() == 200
+  var rows = csv.named_reader(reply.body, ','), count = 0
+  expect rows.names.size == 6 + 12 + 1
+  while rows.next() {
+    count += 1
+    expect rows.row[0] == "{count}" and rows.row[18] == reason
+    expect rows.row[6..18].count(cell => cell == longest) == 12
+  }
+
+  expect count == visits
+}
+
+// A small limit stands in for a large flood. slow/flood.py has the real ones.
+test "a spreadsheet that's larger than a request's memory has every row" with scenarios {
+  set_time_limit(3m)
+  play_with_memory(2_000_000, () => {
+    admin = signed_in("admin")
+    (id, (curator, _)) = (after_flood(admin, 100), invited("cy"))
+    expect_whole_flood(curator, id, 100, "")
+    _ = admin.send(
+      Server.entries.add(id, :stretch(Stretch { from: Moment.epoch(), to: at("00:00") }), "Flood")
+    )
+    expect_whole_flood(curator, id, 100, "Flood")
+    expect anonymous().get("/surveys/{id}/visits.csv").status() == 401
   })
 }
