@@ -82,6 +82,11 @@ Invitations:
     then, and enabling or promoting them doesn't bring it back. That leaves out one that has been
     accepted, and one from a release that didn't save its sender.
 
+The spreadsheet:
+
+25. It has a row for every visit, in order, however many there are, and shows them as they were at
+    one moment. Only staff can download it.
+
 ## Other rules that a user would notice
 - A visitor can't skip a question. An evaluator can offer "Rather not say" as a choice.
 - Each survey has its own time limit, from 30 seconds to 10 minutes without an answer or any typing.

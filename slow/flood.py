@@ -1,6 +1,6 @@
 #!/usr/bin/env python3
 """Downloads the spreadsheet from the built server, after a flood of the longest written answers.
-Run it from the project's top, with a number of visits or none for 5,500.
+Run it from the project's top.
 
 A survey would take half an hour to let them in, so a copy of the server that has no limit on visits
 a minute saves them, and then the real one is started on its data."""
@@ -8,7 +8,7 @@ import contextlib, csv, io, json, os, pathlib, re, shutil, socket, subprocess, s
 import urllib.error, urllib.request, uuid
 from concurrent.futures import ThreadPoolExecutor
 
-QUESTIONS, VISITS, ANSWER = 12, int((sys.argv + [5_500])[1]), "😀" * 500
+QUESTIONS, VISITS, ANSWER = 12, 5_500, "😀" * 500
 ADMIN = {"email": "admin@example.com", "password": "a-long-test-password"}
 
 with socket.create_server(("127.0.0.1", 0)) as free:

@@ -5,11 +5,12 @@
 import calls
 import server/backend { Staff, User }
 import server/private_rows { Private }
+import server/store
 import ../share/stretch { Stretch }
 import ../share/wording { Answer }
 import ./counting { Results }
 import ./covering
-import ./state { Entry, EntryKey, museum, State, Survey, VisitKey }
+import ./state { AnswerKey, Entry, EntryKey, museum, State, Survey, VisitKey }
 import ./visit { Visit }
 
 // ## The museum's staff
@@ -23,9 +24,9 @@ pub fn survey(db: State, _reader: User, id: Str) -> Survey {
   db.surveys.get(id) else fail calls.not_found("There's no such survey. It may have been deleted.")
 }
 
-// By their numbers. Each has its ticket, so don't send one on as it is.
-pub fn visits(db: State, _reader: User, survey_id: Str) -> Map<Int, Visit> {
-  Map.of(db.visits.all().under(survey_id).to_list(), ((key, found)) => (key.1, found))
+// The oldest comes first. Each has its ticket, so don't send one on as it is.
+pub fn visits(db: State, _reader: User, survey_id: Str) -> store.Iter<VisitKey, Visit> {
+  db.visits.all().under(survey_id)
 }
 
 // The newest comes first. With a stretch, it gives only those of the visits that began in that.
@@ -36,7 +37,7 @@ pub fn visit_numbers(db: State, _reader: User, survey_id: Str, within: Stretch?)
   db.visits_begun_in(survey_id, stretch).map(row => row.key().1).sorted().reversed()
 }
 
-// Those of its `visits` that are set aside.
+// Those of its `visits` that are set aside, by their numbers.
 pub fn set_aside(db: State, _reader: User, survey_id: Str) -> Map<Int, Visit> {
   covering.set_aside(db, survey_id)
 }
@@ -110,15 +111,22 @@ pub fn live_visit(db: State, ticket: Str, now: Moment) -> (VisitKey, Visit) {
 
 pub fn sealed(take answer: Answer) -> Private<Answer> { Private(museum, answer) }
 
-// One question's answers, by the number of their visit. This is the only way to read one, and only
-// someone who is signed in has a `User` to call it with.
-pub fn answers(db: State, _reader: User, survey_id: Str, question: Int) -> Map<Int, Answer> {
-  reader = private_rows.read_as(museum)
+// One question's answers, by the number of their visit.
+pub fn answers(db: State, reader: User, survey_id: Str, question: Int) -> Map<Int, Answer> {
   var found = Map<Int, Answer>()
   for row in db.answers.all().under((survey_id, question)) {
-    stored = row.value()
-    found[row.key().2] = stored.read(reader) else panic("every answer is the museum's")
+    found[row.key().2] = unsealed(row.value(), reader)
   }
 
   found
+}
+
+pub fn answer(db: State, reader: User, key: AnswerKey) -> Answer? {
+  unsealed(try db.answers.get(key), reader)
+}
+
+// This is the only way to read an answer, and only someone who is signed in has a `User` to call it
+// with.
+pub fn unsealed(stored: Private<Answer>, _reader: User) -> Answer {
+  stored.read(private_rows.read_as(museum)) else panic("every answer is the museum's")
 }

@@ -18,9 +18,9 @@ import ./privacy
 import ./routes
 import ./state { database }
 
-// Only access.answers can give out a saved answer, and it needs someone who is signed in. The
+// Only access.unsealed can give out a saved answer, and it needs someone who is signed in. The
 // invariants look inside one too, but only to see that it fits its question.
-claim never uses private_rows.read_as except [access.answers, state.State.invariants]
+claim never uses private_rows.read_as except [access.unsealed, state.State.invariants]
 
 fn main() { serve(routes.config()) }
 

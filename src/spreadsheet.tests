@@ -1,3 +1,4 @@
+import tasks
 import test_tabs
 import server/scenarios { TestClient, anonymous }
 import ../share/stretch { Stretch }
@@ -79,6 +80,32 @@ test "what a spreadsheet would turn into a date or another number is marked"
     for shown in ["1-2", "007", "10/10"] {
       expect tab.screen().contains(shown) and not tab.screen().contains("'{shown}")
     }
+  })
+}
+
+test "several downloads at once each have every row, while a visitor arrives" with scenarios {
+  play(() => {
+    admin = signed_in("admin")
+    id = after_four_visits(admin)
+    before = csv.rows(admin.get("/surveys/{id}/visits.csv").body, ',')
+    simulate(only: [], () => {
+      _ = tasks.map_index(7, caller => {
+        if caller == 0 {
+          _ = arrive(id)
+        } else {
+          rows = csv.rows(admin.get("/surveys/{id}/visits.csv").body, ',')
+          expect rows.size is 5 | 6 and rows[..5] == before
+        }
+      })
+    })
+  })
+}
+
+test "a survey that has had no visitor has just its headings" with scenarios {
+  play(() => {
+    admin = signed_in("admin")
+    rows = csv.rows(admin.get("/surveys/{drafted(admin, ["Why?"])}/visits.csv").body, ',')
+    expect rows.map(row => row[5..].join("|")) == ["Left at|A: Why?|Set aside"]
   })
 }
 
