@@ -1,11 +1,12 @@
 # Notes
 
 ## Open questions
-- What should an estimate be when the nearest 5% is below the share who really finished? If 47%
-  finished, an estimate of 47% would become "About 45%", and unticking a question would lower the
-  figure, against rule 12. The rule is kept: such an estimate is given as the share and the number
-  who really finished, so "About 47%". Going up to "About 50%" would keep it too, and look rougher,
-  but would promise a gain that nothing points to.
+- Should words that a spreadsheet reads as a date or a time, such as "3 May" or "5 pm", be marked
+  too? They aren't, since ordinary words are to stay as they are, and which ones are read that way
+  depends on the program's language.
+- The margins were to keep holding wherever they held. On a few crowds they held only by counting
+  estimates that rule 26 now withholds, and those that are left come from the luckier crowds.
+  Rule 26 is kept, and README.md has an example.
 
 ## Rules that always hold
 A *visit* is what the brief calls a session: one visitor's go at one survey. An *entry* sets aside
@@ -45,8 +46,9 @@ Figures:
 10. A question or a position that a visitor never reached is left out of its rate.
 11. A visit that's still going is in no rate, and one that's over counts once, unless it's set aside.
 12. Unticking a question never lowers the figure, so no shorter version is given fewer finishers
-    than the whole survey really had. Nor is any given over 100%. That goes for the percentage and
-    the number of visitors as they're shown, after rounding.
+    than the whole survey really had. Nor does any count someone who walked away having been shown
+    only ticked questions. That goes for the percentage and the number of visitors as they're
+    shown, so rounding stops at both limits. A limit is shown to the nearest 1%, like any share.
 13. With many visits, the estimate is close to what happens when the shorter version is really run.
     If that version would really do worse than a longer one, rule 12 comes first.
 
@@ -56,7 +58,8 @@ The verdict:
     later.
 15. Every rate that a verdict quotes can be worked out from the charts below it.
 16. A plain bad question and plain tiring are each found in nine crowds of ten, and nine crowds in
-    ten that leave at random are given no cause. With two questions, rule 14 comes first.
+    ten that leave at random are given no cause. With two questions, rule 14 comes first. So does
+    the two-thirds rule for "the first screen", below, for a crowd that leaves at random but fast.
 
 Setting aside:
 
@@ -86,6 +89,11 @@ The spreadsheet:
 
 25. It has a row for every visit, in order, however many there are, and shows them as they were at
     one moment. Only staff can download it.
+
+Too few visitors:
+
+26. There's no estimate until five visitors have really answered as many questions as are ticked, as
+    the chart above it counts them. The message about 30 visits comes first.
 
 ## Other rules that a user would notice
 - A visitor can't skip a question. An evaluator can offer "Rather not say" as a choice.
@@ -120,6 +128,8 @@ The spreadsheet:
 - When the clocks go back, a From or a To in the repeated hour means its first time round. One in
   the hour that's skipped when they go forward moves on by that hour.
 - On a phone that's 360 pixels wide, all five of a survey's tabs are in view.
+- If visits are set aside until none that counts was shown a ticked question, there's no estimate,
+  and the page says "Nobody has got that far".
 - The verdict and the estimate wait for 30 visits that aren't set aside. A cause needs five
   walk-aways, a rate 1.3 times the usual one, and more of a difference than luck explains. "The
   first screen" is also named if every question loses over two thirds of those who get it first. In

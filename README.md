@@ -37,7 +37,7 @@ A lone spike at the third position or later may still be called the length, so l
 On made-up crowds that leave at random, about 3 verdicts in 100 still name a cause, or up to about 5, depending on the numbers of questions and visits. Someone who keeps looking as 500 visits come in sees one named, at some point, in about one such survey in four. That's with three to nine questions, and it's less often with two or twelve. The verdict gets no stricter for those who keep looking.
 
 ## How far to trust the estimate
-The chart under **Shorter version** is counted, but the figure for a chosen set of questions is an estimate, and with few visits it's a rough one. So the page gives each estimate a margin, by the number under "Visits" on Walk-aways. On made-up crowds of 30, 100 and 1,000 visits, nine estimates in ten were that close to what the shorter version would really get:
+The chart under **Shorter version** is counted, but the figure for a chosen set of questions is an estimate, and with few visits it's a rough one. There's none until there have been 30 visits, and five visitors have answered as many questions as are ticked. The page gives each estimate a margin, by the number under "Visits" on Walk-aways. On ordinary made-up crowds of 30, 100 and 1,000 visits, nine estimates in ten were that close to what the shorter version would really get:
 
 | Visits | Give or take | Rounded to the nearest |
 |-|-|-|
@@ -47,13 +47,27 @@ The chart under **Shorter version** is counted, but the figure for a chosen set 
 
 So with 30 visits, "About 70%" means somewhere from 50% to 90%, and one time in ten not even that. Don't choose between two versions by a few points.
 
-Halves go up. Under 1,000 visits, the number of visitors is the rounded share of the visits, to the nearest whole one, so 79% of 30 is given as "About 80%" and 24. There are two exceptions:
+Halves go up. Under 1,000 visits, the number of visitors is the rounded share of the visits, to the nearest whole one, so 79% of 30 is given as "About 80%" and 24. There are three exceptions:
 - An estimate that would round to 0% or 100% is given as it would be from 1,000 visits, since nearly everyone isn't everyone.
 - Rounding down stops at the share and the number who really finished the whole survey. If 47% did, an estimate of 47% is "About 47%", and not "About 45%".
+- Rounding up stops short of anyone who walked away having been shown only ticked questions, since they'd have left the shorter version too. If 2 of 30 did, it's at most "About 93%" and 28. The estimate itself never goes past that either.
 
 Figures that are counted, such as the charts and "against 47% now", aren't rounded to 5%, and have no margin.
 
-Unticking a question never lowers the figure. Where luck would make it drop, it is held up, so with few visits it tends to be a few points too high, and several versions may show the same figure. More visits cure that. They don't help if a question only puts people off at certain positions, or after a certain other question, since the estimate takes a question to be equally off-putting wherever it comes. With one that loses 80% only when it's first, a version of two questions is given 77% where 58% would finish. And if a position was only ever reached at questions that nobody answers, it's taken to be no more tiring than the one before.
+### Where the margins are too narrow
+A margin goes by all the visits, so it's too narrow when few of them say anything about the chosen version. Of the estimates for these made-up crowds, this many were within it, in place of nine in ten:
+
+| Questions | Who leaves | Ticked | 100 visits | 1,000 visits |
+|-|-|-|-|-|
+| 6 | 80% at C and at F, and 4% at each other | all but those | 79% | 76% |
+| 6 | 90% at C and at F, and 4% at each other | all but those | 73% | 64% |
+| 12 | 90% at B, and 4% at each other | all but B | 78% | 75% |
+| 12 | 80% at F and at L, and 4% at each other | all but those | 61% | 57% |
+| 12 | 30% at every question | A and B | 73% | 61% |
+
+It's also too narrow when five visitors have only just got that far, since the crowds that manage it are the lucky ones, and their estimates run high. With 12 questions that slowly tire people, of which D loses 70%, 82% of the estimates for all but D were within it at 100 visits.
+
+The estimate takes a question to be equally off-putting wherever it comes. So more visits don't help if one only puts people off at certain positions, or after a certain other question. With four questions, of which A loses 80% only when it's first, A and B are given 80% where 60% would finish.
 
 ## What's proved
 The proofs take Stet's store at its word, and say nothing of a call that panics. They cover what's saved, sent and worked out. What the page then shows is only tested.
@@ -84,22 +98,21 @@ The proofs take Stet's store at its word, and say nothing of a call that panics.
 - There's a verdict from the 30th visit on, and none before.
 - A question, the length or the start is only blamed on at least five walk-aways, at a rate at least 1.3 times the one that it's compared with. The rate that's blamed is the question's own, or for the start the second position's. Working out the length's rate, and each rate that's compared with, is only tested.
 - The length is never blamed unless at least five visitors walked away at the third position or later. When the start is named, the first screen isn't, and any tiring is said to begin at the fourth position or later.
-- There's an estimate exactly when there have been 30 visits, someone got to the version's last position, and someone was shown each of its questions. So after 30 visits, every version has one if anyone has finished.
-- An estimated share, rounded or not, is never over 100%, or below the share who really finished the whole survey. Unticking a question never lowers it, or takes it away while any are ticked.
+- There's an estimate exactly when there have been 30 visits, five visitors answered as many questions as are ticked, and someone was shown each of those. So after 30 visits, every version has one if five have finished.
+- An estimate, rounded or not, is at least those who really finished the whole survey, and never counts anyone who left having been shown only ticked questions. Unticking a question never lowers it, or takes it away while any are ticked. That all goes for both the share and the number of visitors.
 - Every estimate is labeled with the margin that the table above gives for its number of visits.
 - Rounding to 5% moves an estimate by at most about 2.5 points, and isn't done from 1,000 visits on. It never turns an estimate into 0% or 100%, though one can be 0% or 100% to begin with.
-- Under 1,000 visits, the estimated number of visitors is at least those who finished, and at most all of them.
 
 ## What's checked as it runs
 - Before each change is saved: that only an evaluator or an admin sets someone else's name, that an invitation says who really sent it, that an entry has a survey and any visit that it names, and that a new visit fits its survey. It's proved that all saved visits then do, which the figures' proofs rest on.
 - When a new release first starts: that every saved visit fits its survey, every entry has its survey and its visit, and every saved answer has a visit and fits its question. If not, it doesn't start, and its log names the row.
 
 ## What's only tested
-- That an estimate lands on a multiple of 5% with halves going up, that its number of visitors is that share of the visits, and that unticking never lowers that number.
+- That an estimate lands on a multiple of 5% with halves going up, and that its number of visitors is that share of the visits.
 - The rest of the page, including how it prints each figure and margin, that the tabs fit a phone, and that it never shows one visitor's typing to the next or keeps it on the device.
-- Whether the verdict names the real cause, and how close the estimate is for a chosen set of questions. They're statistics, tested on simulated crowds whose reasons are known. The margins are only tested on crowds with at most one bad question. With two that put most people off, an estimate can be far outside its margin, as REVIEWS.md shows.
+- Whether the verdict names the real cause, and how close the estimate is for a chosen set of questions. They're statistics, tested on simulated crowds whose reasons are known. The margins don't hold for every crowd, as the table above shows.
 - That each rate in a verdict's sentences can be worked out from the charts.
-- The answers' totals, the list of written answers and the spreadsheet, including what they do with visits that are set aside.
+- The answers' totals, the list of written answers and the spreadsheet, including what they do with visits that are set aside, and that the spreadsheet has every row.
 - The Visits tab: its list, each visit's reasons, how many each entry covers, and time zones.
 - That an evaluator's valid changes to a survey are accepted, and saved as they were made.
 - Who may read what, and signing in. That no other call gives a visitor an answer is tested by comparing two runs that differ only in one.
@@ -116,7 +129,7 @@ The proofs take Stet's store at its word, and say nothing of a call that panics.
 The page uses Stet's look, data tables, sortable list, tabs, dialogs and toasts. Stet has no part for charts, so the bars are plain HTML. Menus and tooltips were left out because every action fits as a button, and every figure is printed beside its bar.
 
 ## Putting it online
-Stet's pages are experimental, and `stet doc KNOWN.pages` lists their known bugs. A gallery tablet keeps the old page until it's reloaded, so reload each one after a new release. The tablets have no accounts, so keep them off the public Wi-Fi, on a network address of their own. The server takes only 100,000 changes a day from each address, and a script can use those up in seconds, after which nobody there can answer for a day.
+Stet's pages are experimental, and `stet doc KNOWN.pages` lists their known bugs. Back up before a new release, since the one before may refuse the data that it saves. A gallery tablet keeps the old page until it's reloaded, so reload each one after a new release. The tablets have no accounts, so keep them off the public Wi-Fi, on a network address of their own. The server takes only 100,000 changes a day from each address, and a script can use those up in seconds, after which nobody there can answer for a day.
 
 For a hosting service, run `stet release --verify --target x86_64-linux-gnu` and then `stet deploy docker`, which adds a Dockerfile and out/backup. Ship everything in out/, and give it these settings. `stet doc DEPLOY BACKUPS` has the rest.
 - HOST=0.0.0.0 serves other machines, and PORT is 8080 by default. HOSTS lists the names that people call it by, separated by commas, such as notes.example.com or a router's nas.lan or nas.fritz.box. The server refuses any other, apart from an address or a local name such as localhost.

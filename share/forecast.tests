@@ -181,15 +181,16 @@ test "nine estimates in ten are within a margin that narrows with more visits" {
   expect close_as_shown * 10 >= estimates * 9
 }
 
-// Of the estimates that 200 made-up crowds are given, how many in 100 are within their margin.
+// Of the estimates that made-up crowds are given, how many in 100 are within their margin.
 fn percent_within_margin(
   size: QuestionCount,
   visits: Int,
   kept: [Size],
+  crowds: Size = 200,
   chance: fn(Size, Size) -> F64,
 ) -> Int {
   figures = List
-    .filled_by(200, seed => made_up_tally(size, visits, seed, chance))
+    .filled_by(crowds, seed => made_up_tally(size, visits, seed, chance))
     .filter_map(tally => rough_figure(tally, kept))
   expect figures.size >= 100
 
@@ -217,4 +218,39 @@ test "two questions that put most people off don't count against those that lose
   })
 
   expect within >= 90
+}
+
+// README.md gives the figures in these three tests.
+test "where a question loses most people, the margin is as narrow as it's said to be" {
+  set_time_limit(3m)
+  crowd: (QuestionCount, List<Size>, F64, List<Int>) = each(
+    (6, [2, 5], 0.8, [79, 76]),
+    (6, [2, 5], 0.9, [73, 64]),
+    (12, [1], 0.9, [78, 75]),
+    (12, [5, 11], 0.8, [61, 57]),
+  )
+
+  (size, bad, leaving, within) = crowd
+  kept = List.filled_by(size, it => Size(it)).filter(it => not bad.has(it))
+  expect within == [100, 1_000].map(visits => {
+    percent_within_margin(size, visits, kept, (question, _) => {
+      if bad.has(question) { leaving } else { 0.04 }
+    })
+  })
+}
+
+test "where every question loses many, the margin is as narrow as it's said to be" {
+  set_time_limit(2m)
+  within = [100, 1_000].map(visits => percent_within_margin(12, visits, [0, 1], (_, _) => 0.3))
+  expect within == [73, 61]
+}
+
+test "where five seldom get that far, the margin is as narrow as it's said to be" {
+  set_time_limit(2m)
+  kept = List.filled_by(12, it => Size(it)).filter(it => it != 3)
+  within = percent_within_margin(12, 100, kept, crowds: 1_000, (question, position) => {
+    0.025 * F64(position) + if question == 3 { 0.7 } else { 0.04 }
+  })
+
+  expect within == 82
 }
