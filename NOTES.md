@@ -87,8 +87,7 @@ Invitations:
 
 The spreadsheet:
 
-25. It has a row for every visit, in order, however many there are, and shows them as they were at
-    one moment. Only staff can download it.
+25. It has a row for every visit, in order, however many there are. Only staff can download it.
 
 Too few visitors:
 
@@ -116,6 +115,8 @@ Too few visitors:
   back to being a draft if nobody has visited.
 - An open survey's questions are locked. Its title, welcome and time limit can always be changed.
 - Removing a written answer changes no rate.
+- The spreadsheet has the visits and entries that there were when its download began. Each visit's
+  progress and answers are as they were when its row was sent.
 - In the spreadsheet, a choice, a written answer or a reason has a ' before it if it could run as a
   formula, or be changed as a number: 1-2, 007, 10/10, 1.50, true, or a whole number of over 11
   digits. Words aren't marked, even in "3 May". Nor are the first six columns.

@@ -8,7 +8,7 @@ An evaluator writes 2 to 12 questions and opens the survey on a tablet or by a l
 
     ADMIN_EMAIL=you@example.com ADMIN_PASSWORD=a-long-password stet run --watch
 
-Sign in at http://127.0.0.1:8081. **Example** shows the results of a made-up survey. Invite curators and evaluators under **People**, and `stet run` prints their mail. To answer as a visitor, open a survey's gallery page in a private window, since it won't take answers where staff are signed in. `stet test` runs the tests, and needs Node 22.15 or later. slow/flood.py takes a minute or two, so it's run by hand.
+Sign in at http://127.0.0.1:8081. **Example** shows the results of a made-up survey. Invite curators and evaluators under **People**, and `stet run` prints their mail. To answer as a visitor, open a survey's gallery page in a private window, since it won't take answers where staff are signed in. `stet test` runs the tests, and needs Node 22.15 or later. slow/flood.py can take over a minute, so it's run by hand.
 
 Any admin can demote or disable any other. Disabling or demoting someone withdraws the unaccepted invitations that they were the last to send. Earlier releases didn't save who sent one, so look under **People** for any of those, and delete them by hand. Anyone who has a gallery link can answer, as often as they like, up to a survey's 200 new visits a minute. No visit is ever deleted, but false ones can be set aside.
 
@@ -23,7 +23,7 @@ A survey's **Visits** tab lists its visits for all staff, newest first, and can 
 There's no limit on the number of entries. The results read each visit that's set aside once, however many entries cover it. With a flood of 20,000 set aside, the server took about 12 ms to give them, against 2 ms with none, and about the same with 2,000 entries. Only the spreadsheet grows with overlaps, since each row has all of its reasons.
 
 ## The spreadsheet, and removed answers
-**Download CSV,** on the Answers tab, has a row for every visit, however many there are. The server first writes it to a temporary file in its data folder, so that disk needs room for it, and a download has to finish within an hour. After 5,500 visits of the longest answers it was 132 MB, and took half a second with no more memory.
+**Download CSV,** on the Answers tab, has a row for every visit, however many there are. It's sent a row at a time. After 5,500 visits of the longest answers it was 132 MB, and took under a second with almost no more memory.
 
 A ' goes before a choice, a written answer or a reason that a spreadsheet program would run as a formula or change as a number, such as `1-2`, `007` or `10/10`. Words aren't marked, so `3 May` can still become a date.
 

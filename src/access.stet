@@ -5,7 +5,6 @@
 import calls
 import server/backend { Staff, User }
 import server/private_rows { Private }
-import server/store
 import ../share/stretch { Stretch }
 import ../share/wording { Answer }
 import ./counting { Results }
@@ -24,9 +23,9 @@ pub fn survey(db: State, _reader: User, id: Str) -> Survey {
   db.surveys.get(id) else fail calls.not_found("There's no such survey. It may have been deleted.")
 }
 
-// The oldest comes first. Each has its ticket, so don't send one on as it is.
-pub fn visits(db: State, _reader: User, survey_id: Str) -> store.Iter<VisitKey, Visit> {
-  db.visits.all().under(survey_id)
+// They're numbered from 0, with no gaps.
+pub fn visit_count(db: State, _reader: User, survey_id: Str) -> Int {
+  db.visits.count_under(survey_id)
 }
 
 // The newest comes first. With a stretch, it gives only those of the visits that began in that.
@@ -37,7 +36,8 @@ pub fn visit_numbers(db: State, _reader: User, survey_id: Str, within: Stretch?)
   db.visits_begun_in(survey_id, stretch).map(row => row.key().1).sorted().reversed()
 }
 
-// Those of its `visits` that are set aside, by their numbers.
+// The visits that are set aside, by their numbers. Each has its ticket, so don't send one on as it
+// is.
 pub fn set_aside(db: State, _reader: User, survey_id: Str) -> Map<Int, Visit> {
   covering.set_aside(db, survey_id)
 }

@@ -1,6 +1,5 @@
 // The server's routes.
 import server/backend
-import server/exports
 import server/http
 import server/jobs
 import server/verbs { Verbs }
@@ -36,7 +35,7 @@ pub fn add(edit router: backend.Router) {
   results.add_routes(edit router)
   surveys.add_routes(edit router)
   visits.add_routes(edit router)
-  router.with(exports.long, group => group.stream("GET /surveys/:id/visits.csv", spreadsheet.download))
+  router.stream("GET /surveys/:id/visits.csv", spreadsheet.download)
   backend.add_sign_out(edit router, database)
   router.background(() => {
     jobs.when_due(database, db => db.visits.times(it => it.deadline), gallery.expire)

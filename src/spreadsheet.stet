@@ -1,49 +1,55 @@
 // A survey's visits as a CSV file, with a row for each visit and a column for each question.
 import csv
 import error
-import system
-import server/backend { User }
-import server/exports
+import server/backend { Request, User }
 import server/http
 import server/sheets
 import ../share/wording { Answer, Format, letter, Question }
 import ./access
 import ./covering
-import ./state { database }
+import ./state { database, Entry, EntryKey, State, VisitKey }
 import ./visit { Visit }
 
 const trail_headings: [Str] = ["Visit", "Began", "First question", "Answered", "Outcome", "Left at"]
 
-// A flood can make the file larger than a request's memory, so it's written a few rows at a time.
-pub fn download(user: User, edit out: http.Stream, id: Text) {
-  state = database.state()
-  questions = access.survey(state, user, id).questions catch _ { fail error.not_found() }
-  sheets.send(
-    database.upload_folder().path,
-    user.id,
-    // By default, a slow download would have its curator's next one refused.
-    exports.File {
-      name: "visits.csv",
-      max_per_caller: system.no_limit,
-      max_concurrent: system.no_limit,
-    },
-    sheet_with_headings(questions),
-    state,
-    (db, rows) => {
-      entries = access.entries(db, user, id)
-      rows.of(access.visits(db, user, id), ((_, number), visit, sheet) => {
-        for cell in trail_cells(number, visit) { sheet.write_cell(cell) }
-        for index, question in questions {
-          answer = access.answer(db, user, (id, index, number))
-          sheet.write_cell(answer_cell(question.wording.format, answer))
-        }
+// Without it, Excel shows letters outside ASCII wrongly.
+const byte_order_mark = "\u{feff}"
 
-        sheet.write_cell(covering.reasons(entries, number, visit).join("; "))
-      })
-    },
-    () => database.members().get(user.id)?.disabled == false,
-    edit out,
-  )
+// A flood can make the file larger than a request's memory, so it's sent a row at a time. Each is
+// read afresh, since holding on to the State for a slow download could make others' changes fail.
+pub fn download(user: User, edit out: http.Stream, request: Request, id: Text) {
+  (questions, entries, visit_count) = database.read(request, db => {
+    survey = access.survey(db, user, id) catch _ { fail error.not_found() }
+    (survey.questions, access.entries(db, user, id), access.visit_count(db, user, id))
+  })
+
+  var sheet = sheet_with_headings(questions)
+  out.send_with(http.bytes(200, sheets.content_type, []).as_attachment("visits.csv"), to => {
+    to.add(byte_order_mark + sheet.take_text())
+    for number in 0..visit_count {
+      sheet.write_row(cells_of(database.state(), user, (id, number), questions, entries))
+      to.add(sheet.take_text())
+    }
+  })
+}
+
+fn cells_of(
+  db: State,
+  user: User,
+  key: VisitKey,
+  questions: [Question],
+  entries: [(EntryKey, Entry)],
+) -> List<Text> {
+  (survey_id, number) = key
+  visit = db.visits.get(key) else panic("no visit is ever deleted")
+  answers = List.filled_by(questions.size, index => {
+    answer_cell(
+      questions[index].wording.format,
+      access.answer(db, user, (survey_id, index, number)),
+    )
+  })
+
+  trail_cells(number, visit) + answers + [covering.reasons(entries, number, visit).join("; ")]
 }
 
 fn sheet_with_headings(questions: [Question]) -> csv.Writer {

@@ -104,7 +104,9 @@ test "several downloads at once each have every row, while a visitor arrives" wi
 test "a survey that has had no visitor has just its headings" with scenarios {
   play(() => {
     admin = signed_in("admin")
-    rows = csv.rows(admin.get("/surveys/{drafted(admin, ["Why?"])}/visits.csv").body, ',')
+    reply = admin.get("/surveys/{drafted(admin, ["Why?"])}/visits.csv")
+    expect reply.body.starts_with("\u{feff}Visit,")
+    rows = csv.rows(reply.body, ',')
     expect rows.map(row => row[5..].join("|")) == ["Left at|A: Why?|Set aside"]
   })
 }
