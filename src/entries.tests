@@ -5,7 +5,7 @@ import ./gallery { arrive, opened, say_yes, visit_for }
 import ./main { play }
 import ./people { invited }
 import ./questions { drafted }
-import ./visits { at, between, column, narrow, tab_in, the_morning, wait_until }
+import ./visits { at, between, column, countdown, narrow, tab_in, the_morning, wait_until }
 import ./results
 import ./surveys
 
@@ -213,5 +213,46 @@ test "a stretch is typed and shown in the reader's time zone, and goes by when v
     paris.visit("/")
     expect paris.texts(css(".outcome small"))
       == ["1 of 1 finished", "2 of 2 finished", "2 visits set aside"]
+  })
+}
+
+test "a time in a repeated hour is its first, and one in a skipped hour moves on" {
+  set_time_limit(2m)
+  play(() => {
+    (eve, _) = invited("eve", :evaluator)
+    id = opened(eve, ["A", "B"])
+    london = tab_in("Europe/London", "eve", "/surveys/{id}/visits")
+    (clocks_go_back, clocks_go_forward) = ("2027-10-31", "2027-03-28")
+    for (date, to) in [(clocks_go_back, "03:00"), (clocks_go_forward, "04:00")] {
+      london.click("Set aside a stretch")
+      type_stretch(london, "{date}T01:30", "{date}T{to}")
+      save_as(london, "Outage")
+    }
+
+    expect eve.send(Server.entries.list(id)).map(entry => entry.cover) == [
+      :stretch(between("01:30", "03:00", on: clocks_go_forward)),
+      :stretch(between("00:30", "03:00", on: clocks_go_back)),
+    ]
+    expect entry_cells(london)[0] == "Mar 28, 2027, 2:30 AM to Mar 28, 2027, 4:00 AM"
+  })
+}
+
+test "entries are listed newest first, and get pages from the 26th" {
+  play(() => {
+    admin = signed_in("admin")
+    id = opened(admin, ["A", "B"])
+    for number in 1..=25 {
+      _ = set_stretch_aside(admin, id, "10:00", "10:30", "{number}")
+    }
+
+    tab = admin.open_tab("/surveys/{id}/visits")
+    (reasons, pages) = (css(".entries .comment"), css("[aria-label='Pages of entries']"))
+    expect tab.texts(reasons) == countdown(25, 1) and tab.count(pages) == 0
+
+    _ = set_stretch_aside(admin, id, "10:00", "10:30", "26")
+    expect becomes_true(5s, () => tab.texts(reasons) == countdown(26, 2))
+    expect tab.count(pages) == 1
+    tab.click(css(".entries [aria-label='Next page']"))
+    expect tab.texts(reasons) == ["1"]
   })
 }

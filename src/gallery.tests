@@ -2,6 +2,7 @@
 import calls { Edit, ExportCall, Seen }
 import tasks
 import server/scenarios { TestClient, anonymous, kill, start, wait }
+import ../share/survey_details { IdleSeconds }
 import ./account { signed_in }
 import ./main { play }
 import ./questions { drafted, yes_or_no }
@@ -14,6 +15,12 @@ pub fn opened(evaluator: TestClient, prompts: [Str]) -> Text {
   id = drafted(evaluator, prompts)
   open_now(evaluator, id)
   id
+}
+
+pub fn set_idle_seconds(evaluator: TestClient, id: Str, idle_seconds: IdleSeconds) {
+  details = evaluator.send(Server.surveys.one(id)).details
+  change = Edit.of(details, Details { ..details, idle_seconds })
+  _ = evaluator.send(Server.surveys.set_details(id, change))
 }
 
 pub fn arrive(survey_id: Str) -> Turn { anonymous().send(Server.gallery.begin(survey_id)) }
@@ -97,12 +104,7 @@ test "a survey's own time limit applies from the start, and after each answer" {
   play(() => {
     admin = signed_in("admin")
     id = opened(admin, ["A", "B"])
-    details = admin.send(Server.surveys.one(id)).details
-    _ = admin.send(Server.surveys.set_details(id, Edit.of(details, Details {
-      ..details,
-      idle_seconds: 30,
-    })))
-
+    set_idle_seconds(admin, id, 30)
     fresh = arrive(id)
     answered = anonymous().send(say_yes(arrive(id))) else panic("there are two")
     expect fresh.limit == 30s

@@ -56,6 +56,24 @@ test "an admin invites an evaluator, demotes them, and disables them" with scena
   })
 }
 
+test "deleting an invitation ends its link, and the address can be invited again"
+    with scenarios, test_tabs {
+  play(() => {
+    admin = signed_in("admin")
+    first_link = link_from(admin, "cy")
+    office = admin.open_tab("/people")
+    office.click("Delete cy@example.com")
+    expect not office.screen().contains("cy@example.com") and names_listed(admin) == ["admin"]
+    expect not accepts(first_link)
+
+    expect accepts(link_from(admin, "cy"))
+    expect signed_in("cy").send(Server.account.my_name()) == "cy"
+    office.reload()
+    expect office.is_visible("Disable cy@example.com")
+    expect not office.is_visible("Delete cy@example.com")
+  })
+}
+
 test "staff can't give a role, or change their equals or an admin" with scenarios {
   play(() => {
     ((ann, _), _) = (invited("ann", :evaluator), invited("bo", :evaluator))

@@ -3,7 +3,7 @@ import test_tabs { BrowserTab, css, role }
 import server/scenarios { TestClient, anonymous, becomes_true, kill, start, wait }
 import ./account { signed_in }
 import ./entries { set_visit_aside }
-import ./gallery { arrive, opened, say_yes, visit_for }
+import ./gallery { arrive, opened, say_yes, set_idle_seconds, visit_for }
 import ./main { play }
 import ./people { invited }
 import ./answers
@@ -41,6 +41,24 @@ test "leaving a visit that's finished doesn't make it a walk-away" {
     wait(2m)
     results = admin.send(Server.results.of_survey(id)) else panic("it has had a visitor")
     expect (results.tally.visits, results.tally.finished) == (1, 1)
+  })
+}
+
+test "a visitor who is partway through gets a new time limit with their next question" {
+  play(() => {
+    admin = signed_in("admin")
+    id = opened(admin, ["A", "B", "C"])
+    first = arrive(id)
+    expect (first.asked.prompt, first.limit) == ("A", 60s)
+    set_idle_seconds(admin, id, 30)
+    wait(45s)
+    second = anonymous().send(say_yes(first)) else panic("there are three")
+    expect (second.asked.prompt, second.limit) == ("B", 30s)
+    wait(31s)
+    expect anonymous().send(say_yes(second)) fails e and e.kind is :not_found
+    results = admin.send(Server.results.of_survey(id)) else panic("it has had a visitor")
+    expect results.tally.by_question.map(rate => (rate.quit, rate.reached))
+      == [(0, 1), (1, 1), (0, 0)]
   })
 }
 
@@ -164,6 +182,17 @@ test "the verdict waits for 30 visits, and then names the cause" with test_tabs 
     _ = visit_for(id, answer_counts[2])
     expect becomes_true(5s, () => tab.texts(css(".verdict h2")) == [verdict])
     expect tab.texts(css(".verdict li")).join(" ") == evidence
+  })
+}
+
+test "nearly everyone finishes if nine in ten do, and not if fewer do" with test_tabs {
+  play(() => {
+    admin = signed_in("admin")
+    id = after_crowd(admin, 3, "000" + "3".repeat(27))
+    tab = admin.open_tab("/surveys/{id}")
+    expect tab.texts(css(".verdict h2")) == ["Nearly everyone finishes"]
+    _ = visit_for(id, 0)
+    expect becomes_true(5s, () => tab.texts(css(".verdict h2")) == ["No one cause stands out"])
   })
 }
 
@@ -637,6 +666,17 @@ test "there's no estimate until five visitors have answered that many questions"
 
     tab = admin.open_tab("/surveys/{after_crowd(admin, size, crowd)}/shorter")
     expect estimate_for(tab, ticked) == too_few(count)
+  })
+}
+
+test "too few visits is the reason until the 30th, and then too few who answered" with test_tabs {
+  play(() => {
+    admin = signed_in("admin")
+    id = after_crowd(admin, 3, "0".repeat(29))
+    tab = admin.open_tab("/surveys/{id}/shorter")
+    expect estimate_for(tab, "AB") == ["An estimate needs at least 30 visits. There have been 29."]
+    _ = visit_for(id, 0)
+    expect becomes_true(5s, () => estimate_shown(tab) == too_few(0))
   })
 }
 

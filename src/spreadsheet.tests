@@ -7,6 +7,7 @@ import ./account { signed_in }
 import ./answers { after_four_visits, visit_saying }
 import ./entries { set_stretch_aside, set_visit_aside }
 import ./gallery { arrive }
+import ./kiosk { opened_with_each_kind }
 import ./main { play, play_with_memory }
 import ./people { invited }
 import ./questions { drafted }
@@ -48,6 +49,17 @@ test "the spreadsheet keeps the visits that are set aside, and ends with why" wi
     expect rows.map(row => row[..11].join("|")) == before.map(row => row[..11].join("|"))
     expect [1, 2, 60, 61, 75, 76].map(number => rows[number][11..].join("|"))
       == ["", "'=Me, \"testing\"", "", "School party", "School party", "School party; Outage"]
+  })
+}
+
+test "a removed answer leaves an empty cell, and the rest of its row" with scenarios {
+  play(() => {
+    admin = signed_in("admin")
+    id = opened_with_each_kind(admin)
+    visit_saying(id, [:wrote("Tusks"), :picked(1), :picked(4)])
+    admin.send(Server.answers.remove(id, 0, 0))
+    rows = csv.rows(admin.get("/surveys/{id}/visits.csv").body, ',')
+    expect rows[1..].map(row => row[2..].join("|")) == ["A|3|finished|||Family|5|"]
   })
 }
 

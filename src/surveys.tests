@@ -96,3 +96,15 @@ test "a copy of an open survey is a draft with the same questions" {
     expect tab.texts(css(".question strong")) == ["A?", "B?"]
   })
 }
+
+test "a copy keeps the title as it is if there's no room to add to it" {
+  play(() => {
+    (eve, _) = invited("eve", :evaluator)
+    (size, ending) = each((73, " (copy)"), (74, ""))
+    title = "é".repeat(size)
+    tab = eve.open_tab("/surveys/{drafted(eve, ["A?", "B?"], title: title)}/setup")
+    original = tab.address()
+    tab.click("Make a copy")
+    expect tab.address() != original and tab.texts(css("h1")) == [title + ending]
+  })
+}

@@ -16,7 +16,9 @@ pub fn at(clock: Str, on: Str = day) -> Moment {
   time.parse("{on}T{clock}{if clock.size == 5 { ":00" } else { "" }}Z") else panic("it's a time")
 }
 
-pub fn between(from: Str, to: Str) -> Stretch { Stretch { from: at(from), to: at(to) } }
+pub fn between(from: Str, to: Str, on: Str = day) -> Stretch {
+  Stretch { from: at(from, on: on), to: at(to, on: on) }
+}
 
 pub fn wait_until(moment: Moment) { wait(moment - Clock.now()) }
 
@@ -53,7 +55,7 @@ pub fn column(tab: BrowserTab, place: Int) -> List<Text> {
   tab.texts(css(".visits tbody tr > :nth-child({place})"))
 }
 
-fn countdown(first: Int, last: Int) -> List<Text> {
+pub fn countdown(first: Int, last: Int) -> List<Text> {
   List.filled_by(first - last + 1, index => "{first - index}")
 }
 
