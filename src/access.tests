@@ -3,17 +3,20 @@ import extra/data_table { Query }
 import server/access_test { Customer }
 import server/scenarios { anonymous, checkpoint }
 import server/two_worlds
-import ./account { joined, mailed_code, signed_in }
-import ./answers { visit_saying }
-import ./entries { set_stretch_aside, set_visit_aside }
-import ./gallery { arrive, say_yes }
-import ./kiosk { opened_with_each_kind }
+import ./account { joined }
+import ./answers
+import ./entries
+import ./gallery
+import ./helpers {
+  arrive, between, drafted, invited, mailed_code, opened_with_each_kind, say_yes, set_stretch_aside,
+  set_visit_aside, signed_in, visit_saying,
+}
 import ./main { play }
-import ./people { invited }
-import ./questions { drafted }
+import ./people
+import ./questions
 import ./surveys
 import ./reset
-import ./visits { between }
+import ./visits
 
 // The museum's staff all work on the same surveys, so this is about roles and outsiders. It finds
 // each export by itself.

@@ -1,37 +1,16 @@
 import test_tabs { css }
-import server/scenarios { TestClient, anonymous, becomes_true, wait }
-import ../share/wording { Answer, Comment, Wording }
-import ./account { signed_in }
-import ./entries { set_visit_aside }
-import ./gallery { arrive }
-import ./kiosk { opened_with_each_kind }
+import server/scenarios { becomes_true, wait }
+import ../share/wording { Wording }
+import ./entries
+import ./helpers {
+  after_four_visits, drafted, invited, open_now, opened_with_each_kind, set_visit_aside, signed_in,
+  visit_saying, yes_or_no,
+}
 import ./main { play }
-import ./people { invited }
-import ./questions { drafted, yes_or_no }
+import ./questions
 import ./results
-import ./surveys { open_now }
 
 with scenarios, test_tabs
-
-// Has a visitor give these answers, to whichever questions come, and then leave.
-pub fn visit_saying(survey_id: Str, given: [Answer]) {
-  var turn = arrive(survey_id)
-  for answer in given {
-    turn = anonymous().send(Server.gallery.answer(turn.ticket, turn.position, answer)) else return
-  }
-
-  anonymous().send(Server.gallery.leave(turn.ticket))
-}
-
-// The survey asks "Why?", "Who with?" and "How clear?", and each visit begins one further on.
-pub fn after_four_visits(evaluator: TestClient) -> Text {
-  id = opened_with_each_kind(evaluator)
-  visit_saying(id, [:wrote("The café"), :picked(1), :picked(4)])
-  visit_saying(id, [:picked(1), :picked(1)])
-  visit_saying(id, [:picked(4), :wrote("=Tusks"), :picked(0)])
-  visit_saying(id, [])
-  id
-}
 
 test "a curator reads each question's answers, whichever position it came at" {
   play(() => {

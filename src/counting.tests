@@ -3,14 +3,14 @@ import tasks
 import extra/data_table { Query }
 import server/scenarios { TestClient, anonymous, kill, start, wait }
 import ../share/stretch { Stretch }
-import ./account { signed_in }
 import ./answers
-import ./entries { set_visit_aside }
-import ./gallery { arrive, opened, say_yes }
+import ./entries
+import ./gallery
+import ./helpers { arrive, open_now, opened, say_yes, set_visit_aside, signed_in, wait_until }
 import ./main { play }
 import ./results
-import ./surveys { open_now }
-import ./visits { wait_until }
+import ./surveys
+import ./visits
 
 with scenarios
 

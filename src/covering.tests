@@ -2,16 +2,17 @@
 import calls { Seen }
 import test_tabs { BrowserTab, css }
 import extra/data_table { Query }
-import server/scenarios { anonymous, becomes_true, kill, move_clock, start, wait }
-import ./account { signed_in }
-import ./entries { set_stretch_aside, set_visit_aside }
-import ./gallery { arrive, opened, say_yes, visit_for }
+import server/scenarios { anonymous, kill, move_clock, start, wait }
+import ./entries
+import ./helpers {
+  arrive, at, between, drafted, invited, open_now, opened, say_yes, set_stretch_aside,
+  set_visit_aside, signed_in, the_morning, visit_for, wait_until, yes_or_no,
+}
 import ./main { play }
-import ./people { invited }
-import ./questions { drafted, yes_or_no }
+import ./questions
 import ./results
-import ./surveys { open_now }
-import ./visits { at, between, the_morning, wait_until }
+import ./surveys
+import ./visits
 
 with scenarios, test_tabs
 

@@ -1,29 +1,14 @@
 import test_tabs { BrowserTab, css }
 import server/scenarios { Reply, TestClient, anonymous, becomes_true }
-import ./account { signed_in }
-import ./gallery { arrive, opened, say_yes, visit_for }
+import ./helpers {
+  arrive, at, between, column, countdown, drafted, invited, narrow, opened, say_yes,
+  set_stretch_aside, set_visit_aside, signed_in, tab_in, the_morning, visit_for, wait_until,
+}
 import ./main { play }
-import ./people { invited }
-import ./questions { drafted }
-import ./visits { at, between, column, countdown, narrow, tab_in, the_morning, wait_until }
 import ./results
 import ./surveys
 
 with scenarios, test_tabs
-
-// Each of these returns the entry's id. A visit goes by the number that staff know it by.
-pub fn set_stretch_aside(evaluator: TestClient, id: Str, from: Str, to: Str, why: Reason) -> Text {
-  evaluator.send(Server.entries.add(id, :stretch(between(from, to)), why))
-}
-
-pub fn set_visit_aside(
-  evaluator: TestClient,
-  id: Str,
-  number: Int,
-  why: Reason = "A test",
-) -> Text {
-  evaluator.send(Server.entries.add(id, :visit(number - 1), why))
-}
 
 fn listed(reader: TestClient, id: Str) -> List<Text> {
   reader.send(Server.entries.list(id)).map(it => "{it.reason}, by {it.author}: {it.visits}")

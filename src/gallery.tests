@@ -1,45 +1,15 @@
 // These call the server directly, as anyone could. kiosk.tests goes through the page.
-import calls { Edit, ExportCall, Seen }
+import calls { Seen }
 import tasks
-import server/scenarios { TestClient, anonymous, kill, start, wait }
-import ../share/survey_details { IdleSeconds }
-import ./account { signed_in }
+import server/scenarios { anonymous, kill, start, wait }
+import ./helpers {
+  arrive, drafted, opened, say_yes, set_idle_seconds, signed_in, visit_for, yes_or_no,
+}
 import ./main { play }
-import ./questions { drafted, yes_or_no }
-import ./surveys { open_now }
+import ./questions
+import ./surveys
 
 with scenarios
-
-// Opens a survey that has a yes-or-no question for each prompt, and returns its id.
-pub fn opened(evaluator: TestClient, prompts: [Str]) -> Text {
-  id = drafted(evaluator, prompts)
-  open_now(evaluator, id)
-  id
-}
-
-pub fn set_idle_seconds(evaluator: TestClient, id: Str, idle_seconds: IdleSeconds) {
-  details = evaluator.send(Server.surveys.one(id)).details
-  change = Edit.of(details, Details { ..details, idle_seconds })
-  _ = evaluator.send(Server.surveys.set_details(id, change))
-}
-
-pub fn arrive(survey_id: Str) -> Turn { anonymous().send(Server.gallery.begin(survey_id)) }
-
-pub fn say_yes(turn: Turn) -> ExportCall<Turn?> {
-  Server.gallery.answer(turn.ticket, turn.position, :picked(0))
-}
-
-// Has a visitor answer this many questions and leave, and returns the ones that they were shown.
-pub fn visit_for(survey_id: Str, answer_count: Int) -> List<Text> {
-  var turn = arrive(survey_id), shown: List<Text> = [turn.asked.prompt]
-  for _ in 0..answer_count {
-    turn = anonymous().send(say_yes(turn)) else return shown
-    shown.push(turn.asked.prompt)
-  }
-
-  anonymous().send(Server.gallery.leave(turn.ticket))
-  shown
-}
 
 test "each visit begins one question further on, even after a restart" {
   play(() => {

@@ -1,31 +1,17 @@
 // The gallery's page, as visitors use it.
 import test_server { every_time }
 import test_tabs { BrowserTab, css, open_tab, TabStorageArea }
-import server/scenarios { TestClient, anonymous, becomes_true, wait }
-import ../share/wording { ScaleEnds, Wording }
-import ./account { signed_in }
-import ./gallery { opened }
+import server/scenarios { anonymous, becomes_true, wait }
+import ../share/wording { Wording }
+import ./gallery
+import ./helpers { drafted, open_now, opened, opened_with_each_kind, signed_in }
 import ./main { play }
-import ./questions { drafted }
-import ./surveys { open_now }
+import ./questions
+import ./surveys
 import ./answers
 import ./results
 
 with scenarios, test_tabs
-
-// Opens a survey that asks "Why?" in writing, "Who with?" as a choice, and "How clear?" on a scale.
-pub fn opened_with_each_kind(evaluator: TestClient) -> Text {
-  id = drafted(evaluator, [])
-  questions = [
-    Wording { prompt: "Why?", format: :written },
-    Wording { prompt: "Who with?", format: :choice("Alone\nFamily\nFriends") },
-    Wording { prompt: "How clear?", format: :scale(ScaleEnds {}) },
-  ]
-
-  for asked in questions { evaluator.send(Server.questions.add(id, asked)) }
-  open_now(evaluator, id)
-  id
-}
 
 fn kiosk(id: Str) -> BrowserTab { open_tab("/gallery/{id}", browser: "kiosk") }
 

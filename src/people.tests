@@ -1,40 +1,14 @@
 import tasks
-import test_tabs { open_tab }
+import test_tabs
 import server/scenarios { TestClient, anonymous, checkpoint, kill, start }
-import ./account { mailed_code, signed_in }
+import ./account
+import ./helpers { accepts, id_of, invited, link_from, mailed_code, signed_in }
 import ./main { play }
-import ./people
 import ./reset
 import ./roles { Role }
 
-// Returns someone whom the admin has invited, and their account's id.
-pub fn invited(name: Str, role: Role = :curator) -> (TestClient, Text) {
-  admin = signed_in("admin")
-  expect accepts(link_from(admin, name, role))
-  (signed_in(name), id_of(admin, name))
-}
-
-// Invites someone, and returns the code in their link.
-fn link_from(sender: TestClient, name: Str, role: Role = :curator) -> Text {
-  since = checkpoint()
-  sender.send(Server.people.invite(name, "{name}@example.com", role))
-  mailed_code(name, since)
-}
-
-// Returns false if the link is refused.
-fn accepts(code: Str) -> Bool {
-  reply = anonymous().post_call(Server.reset.set_password(code, "a-password"))
-  expect reply.status() == 200 or reply.contains("bad-link")
-  reply.status() == 200
-}
-
 fn names_listed(staff: TestClient) -> List<Text> {
   staff.send(Server.people.list()).map(it => Text(it.email.cut('@').0)).sorted()
-}
-
-fn id_of(staff: TestClient, name: Str) -> Text {
-  everyone = staff.send(Server.people.list())
-  copy (everyone.first_where(it => it.email == "{name}@example.com") else panic("not listed")).id
 }
 
 test "an admin invites an evaluator, demotes them, and disables them" with scenarios, test_tabs {

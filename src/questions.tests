@@ -1,18 +1,13 @@
 import test_tabs { BrowserTab, css }
 import server/scenarios { TestClient }
+import ./helpers { drafted, invited, yes_or_no }
 import ./main { play }
-import ./people { invited }
-import ./surveys { prompts_of }
+import ./surveys
 
 with scenarios
 
-pub fn yes_or_no(prompt: Str) -> Wording { Wording { prompt, format: :choice("Yes\nNo") } }
-
-// Adds a survey that has a yes-or-no question for each prompt, and returns its id.
-pub fn drafted(evaluator: TestClient, prompts: [Str], title: Str = "Ice Age") -> Text {
-  id = evaluator.send(Server.surveys.add(title))
-  for prompt in prompts { evaluator.send(Server.questions.add(id, yes_or_no(prompt))) }
-  id
+fn prompts_of(reader: TestClient, id: Str) -> List<Text> {
+  reader.send(Server.surveys.one(id)).questions.map(question => Text(question.wording.prompt))
 }
 
 test "questions are added, moved, reworded and removed" {

@@ -1,11 +1,13 @@
 import tasks
 import test_tabs { BrowserTab, css, role }
 import server/scenarios { TestClient, anonymous, becomes_true, kill, start, wait }
-import ./account { signed_in }
-import ./entries { set_visit_aside }
-import ./gallery { arrive, opened, say_yes, set_idle_seconds, visit_for }
+import ./entries
+import ./gallery
+import ./helpers {
+  after_seven_visits, arrive, invited, opened, say_yes, set_idle_seconds, set_visit_aside,
+  signed_in, visit_for,
+}
 import ./main { play }
-import ./people { invited }
 import ./answers
 
 with scenarios
@@ -104,14 +106,6 @@ test "a visitor who answers, stays and leaves all at once walks away from one qu
 }
 
 // ## Through the page
-
-// Seven visitors come to a survey of three questions, and two of them finish:
-//   A B C done   B left   C A left   A B left   B C A done   C A B left   A B left
-pub fn after_seven_visits(evaluator: TestClient) -> Text {
-  id = opened(evaluator, ["Age?", "Budget?", "Comfy?"])
-  for answer_count in [3, 0, 1, 1, 3, 2, 1] { _ = visit_for(id, answer_count) }
-  id
-}
 
 test "a curator reads the rates by question, by position and by both" with test_tabs {
   play(() => {

@@ -3,16 +3,14 @@ import test_tabs
 import server/scenarios { TestClient, anonymous }
 import ../share/stretch { Stretch }
 import ../share/wording { Answer, Comment, ScaleEnds, Wording }
-import ./account { signed_in }
-import ./answers { after_four_visits, visit_saying }
-import ./entries { set_stretch_aside, set_visit_aside }
-import ./gallery { arrive }
-import ./kiosk { opened_with_each_kind }
+import ./answers
+import ./entries
+import ./helpers {
+  after_four_visits, arrive, at, drafted, invited, open_now, opened_with_each_kind,
+  set_stretch_aside, set_visit_aside, signed_in, the_morning, visit_saying,
+}
 import ./main { play, play_with_memory }
-import ./people { invited }
-import ./questions { drafted }
-import ./surveys { open_now }
-import ./visits { at, the_morning }
+import ./questions
 
 test "a curator downloads a row for each visit, and a visitor can't" with scenarios {
   play(() => {

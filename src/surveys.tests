@@ -1,18 +1,10 @@
 import test_tabs { css }
-import server/scenarios { TestClient }
+import server/scenarios
+import ./helpers { drafted, invited, open_now, yes_or_no }
 import ./main { play }
-import ./people { invited }
-import ./questions { drafted, yes_or_no }
+import ./questions
 
 with scenarios, test_tabs
-
-pub fn prompts_of(reader: TestClient, id: Str) -> List<Text> {
-  reader.send(Server.surveys.one(id)).questions.map(question => Text(question.wording.prompt))
-}
-
-pub fn open_now(evaluator: TestClient, id: Str) {
-  evaluator.send(Server.surveys.open(Seen.of(evaluator.send(Server.surveys.one(id)))))
-}
 
 test "an evaluator adds surveys, and a curator can only read the list" {
   play(() => {

@@ -1,63 +1,13 @@
-import test_tabs { BrowserTab, css, open_blank_tab }
-import time
+import test_tabs { css }
 import extra/data_table { Query }
-import server/scenarios { TestClient, anonymous, becomes_true, wait }
-import ./account { sign_in_by_form, signed_in }
-import ./gallery { arrive, opened, visit_for }
+import server/scenarios { anonymous, becomes_true }
+import ./helpers {
+  arrive, at, column, countdown, invited, narrow, opened, signed_in, tab_in, the_morning, visit_for,
+  wait_until,
+}
 import ./main { play }
-import ./people { invited }
 
 with scenarios, test_tabs
-
-// A scene starts just after 09:00 UTC, so these are times on the day after.
-pub const day = "2027-03-02"
-
-pub fn at(clock: Str, on: Str = day) -> Moment {
-  time.parse("{on}T{clock}{if clock.size == 5 { ":00" } else { "" }}Z") else panic("it's a time")
-}
-
-pub fn between(from: Str, to: Str, on: Str = day) -> Stretch {
-  Stretch { from: at(from, on: on), to: at(to, on: on) }
-}
-
-pub fn wait_until(moment: Moment) { wait(moment - Clock.now()) }
-
-// Five questions, and a visit each minute from 9:00 to 10:29. Of the first sixty, the odd ones
-// leave on reaching C and the even ones finish. The other thirty leave without answering.
-pub fn the_morning(evaluator: TestClient) -> Text {
-  id = opened(evaluator, ["A", "B", "C", "D", "E"])
-  for number in 0..90 {
-    wait_until(at("09:00") + 1m * number)
-    until_c = [2, 1, 0, 4, 3][number % 5]
-    _ = visit_for(id, if number >= 60 { 0 } else if number % 2 == 0 { until_c } else { 5 })
-  }
-
-  id
-}
-
-// Signs someone in on a device that's in this time zone.
-pub fn tab_in(zone: Str, name: Str, address: Str) -> BrowserTab {
-  tab = open_blank_tab(browser: "{name} in {zone}")
-  tab.set_time_zone(zone)
-  tab.visit(address)
-  sign_in_by_form(tab, name, "a-password")
-  tab
-}
-
-pub fn narrow(tab: BrowserTab, from: Str, to: Str, on: Str = day) {
-  tab.type("From", "{on}T{from}")
-  tab.type("To", "{on}T{to}")
-  tab.click("Narrow")
-}
-
-// The cells of one column of the visits, which count from 1.
-pub fn column(tab: BrowserTab, place: Int) -> List<Text> {
-  tab.texts(css(".visits tbody tr > :nth-child({place})"))
-}
-
-pub fn countdown(first: Int, last: Int) -> List<Text> {
-  List.filled_by(first - last + 1, index => "{first - index}")
-}
 
 test "a curator pages through the visits, and narrows them to a stretch" {
   play(() => {
