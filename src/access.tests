@@ -43,7 +43,7 @@ test "only staff can tell what a member's email address is" with scenarios {
     draft = admin.send(Server.surveys.one(id))
     question = draft.questions[0]
     open_id = opened_with_each_kind(admin)
-    visit_saying(open_id, [:wrote("Tusks")])
+    _ = visit_saying(open_id, [:wrote("Tusks")])
     for outsider in [copy bo, anonymous()] {
       rewording = Edit.of(question.wording, question.wording)
       _ = outsider.post_call(Server.questions.reword(id, question.id, rewording))
@@ -114,7 +114,7 @@ fn set_up_users(name: Str) -> Customer {
   [first, second] = admin.send(Server.surveys.one(draft)).questions else panic("it has two")
   admin.send(Server.questions.move(draft, second.id, some(first.id)))
   visited = opened_with_each_kind(admin)
-  visit_saying(visited, [:wrote("I'm {name}"), :picked(0)])
+  _ = visit_saying(visited, [:wrote("I'm {name}"), :picked(0)])
   _ = user.send(Server.visits.list(visited, between("10:00", "10:30"), Query {}))
   _ = set_stretch_aside(admin, visited, "10:00", "10:30", "{name}'s trial")
   _ = set_visit_aside(admin, visited, 1)

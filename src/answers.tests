@@ -1,13 +1,11 @@
 import test_tabs { css }
 import server/scenarios { becomes_true, wait }
-import ../share/wording { Wording }
 import ./entries
 import ./helpers {
-  after_four_visits, drafted, invited, open_now, opened_with_each_kind, set_visit_aside, signed_in,
-  visit_saying, yes_or_no,
+  after_four_visits, in_writing, invited, opened_asking, opened_with_each_kind, set_visit_aside,
+  signed_in, visit_saying, yes_or_no,
 }
 import ./main { play }
-import ./questions
 import ./results
 
 with scenarios, test_tabs
@@ -16,7 +14,7 @@ test "a curator reads each question's answers, whichever position it came at" {
   play(() => {
     admin = signed_in("admin")
     id = after_four_visits(admin)
-    visit_saying(opened_with_each_kind(admin), [:wrote("Another survey"), :picked(2)])
+    _ = visit_saying(opened_with_each_kind(admin), [:wrote("Another survey"), :picked(2)])
     tab = invited("cy").0.open_tab("/surveys/{id}/answers")
     expect tab.texts(css(".question small"))
       == ["2 answers", "3 answers", "3 answers, averaging 4.0"]
@@ -51,15 +49,10 @@ test "only an evaluator removes an answer, and that leaves the rates alone" {
 test "a written answer that's set aside is hidden until asked for, and stays removed" {
   play(() => {
     admin = signed_in("admin")
-    id = drafted(admin, [])
-    for asked in [Wording { prompt: "A", format: :written }, yes_or_no("B")] {
-      admin.send(Server.questions.add(id, asked))
-    }
-
-    open_now(admin, id)
-    visit_saying(id, [:wrote("Lovely"), :picked(0)])
-    visit_saying(id, [:picked(1), :wrote("rude word")])
-    visit_saying(id, [:wrote("Too dark"), :picked(0)])
+    id = opened_asking(admin, [in_writing("A"), yes_or_no("B")])
+    _ = visit_saying(id, [:wrote("Lovely"), :picked(0)])
+    _ = visit_saying(id, [:picked(1), :wrote("rude word")])
+    _ = visit_saying(id, [:wrote("Too dark"), :picked(0)])
     tab = admin.open_tab("/surveys/{id}/answers")
     entry = set_visit_aside(admin, id, 2)
     expect becomes_true(5s, () => tab.texts(css(".comment")) == ["Too dark", "Lovely"])
@@ -94,7 +87,7 @@ test "when every answer is set aside, they can still be read and downloaded" {
     id = opened_with_each_kind(admin)
     tab = admin.open_tab("/surveys/{id}/answers")
     expect tab.is_visible("No answers yet")
-    visit_saying(id, [:wrote("The café"), :picked(1), :picked(4)])
+    _ = visit_saying(id, [:wrote("The café"), :picked(1), :picked(4)])
     _ = set_visit_aside(admin, id, 1)
     expect becomes_true(5s, () => tab.is_visible("1 visit set aside"))
     expect not tab.is_visible("No answers yet") and tab.is_visible("Download CSV")

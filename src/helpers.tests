@@ -82,37 +82,40 @@ pub fn tab_in(zone: Str, name: Str, address: Str) -> BrowserTab {
 // ## Surveys
 
 pub fn yes_or_no(prompt: Str) -> Wording { Wording { prompt, format: :choice("Yes\nNo") } }
+pub fn in_writing(prompt: Str) -> Wording { Wording { prompt, format: :written } }
+pub fn on_a_scale(prompt: Str) -> Wording { Wording { prompt, format: :scale(ScaleEnds {}) } }
 
-// Adds a survey that has a yes-or-no question for each prompt, and returns its id.
-pub fn drafted(evaluator: TestClient, prompts: [Str], title: Str = "Ice Age") -> Text {
+// Adds a survey that has these questions, and returns its id.
+fn drafted_asking(evaluator: TestClient, wordings: [Wording], title: Str = "Ice Age") -> Text {
   id = evaluator.send(Server.surveys.add(title))
-  for prompt in prompts { evaluator.send(Server.questions.add(id, yes_or_no(prompt))) }
+  for asked in wordings { evaluator.send(Server.questions.add(id, asked)) }
   id
+}
+
+// The same, with a yes-or-no question for each prompt.
+pub fn drafted(evaluator: TestClient, prompts: [Str], title: Str = "Ice Age") -> Text {
+  drafted_asking(evaluator, prompts.map(yes_or_no), title: title)
 }
 
 pub fn open_now(evaluator: TestClient, id: Str) {
   evaluator.send(Server.surveys.open(Seen.of(evaluator.send(Server.surveys.one(id)))))
 }
 
-// Opens a survey that has a yes-or-no question for each prompt, and returns its id.
-pub fn opened(evaluator: TestClient, prompts: [Str]) -> Text {
-  id = drafted(evaluator, prompts)
+// Adds a survey that has these questions, opens it, and returns its id.
+pub fn opened_asking(evaluator: TestClient, wordings: [Wording]) -> Text {
+  id = drafted_asking(evaluator, wordings)
   open_now(evaluator, id)
   id
 }
 
-// Opens a survey that asks "Why?" in writing, "Who with?" as a choice, and "How clear?" on a scale.
-pub fn opened_with_each_kind(evaluator: TestClient) -> Text {
-  id = drafted(evaluator, [])
-  questions = [
-    Wording { prompt: "Why?", format: :written },
-    Wording { prompt: "Who with?", format: :choice("Alone\nFamily\nFriends") },
-    Wording { prompt: "How clear?", format: :scale(ScaleEnds {}) },
-  ]
+// The same, with a yes-or-no question for each prompt.
+pub fn opened(evaluator: TestClient, prompts: [Str]) -> Text {
+  opened_asking(evaluator, prompts.map(yes_or_no))
+}
 
-  for asked in questions { evaluator.send(Server.questions.add(id, asked)) }
-  open_now(evaluator, id)
-  id
+pub fn opened_with_each_kind(evaluator: TestClient) -> Text {
+  who_with = Wording { prompt: "Who with?", format: :choice("Alone\nFamily\nFriends") }
+  opened_asking(evaluator, [in_writing("Why?"), who_with, on_a_scale("How clear?")])
 }
 
 pub fn set_idle_seconds(evaluator: TestClient, id: Str, idle_seconds: IdleSeconds) {
@@ -129,21 +132,13 @@ pub fn say_yes(turn: Turn) -> ExportCall<Turn?> {
   Server.gallery.answer(turn.ticket, turn.position, :picked(0))
 }
 
-// Has a visitor give these answers, to whichever questions come, and then leave.
-pub fn visit_saying(survey_id: Str, given: [Answer]) {
-  var turn = arrive(survey_id)
-  for answer in given {
-    turn = anonymous().send(Server.gallery.answer(turn.ticket, turn.position, answer)) else return
-  }
-
-  anonymous().send(Server.gallery.leave(turn.ticket))
-}
-
-// Has a visitor answer this many questions and leave, and returns the ones that they were shown.
-pub fn visit_for(survey_id: Str, answer_count: Int) -> List<Text> {
+// Has a visitor give these answers, to whichever questions come, and then leave. Returns the
+// questions that they were shown.
+pub fn visit_saying(survey_id: Str, given: [Answer]) -> List<Text> {
   var turn = arrive(survey_id), shown: List<Text> = [turn.asked.prompt]
-  for _ in 0..answer_count {
-    turn = anonymous().send(say_yes(turn)) else return shown
+  for answer in given {
+    answering = Server.gallery.answer(turn.ticket, turn.position, answer)
+    turn = anonymous().send(answering) else return shown
     shown.push(turn.asked.prompt)
   }
 
@@ -151,15 +146,20 @@ pub fn visit_for(survey_id: Str, answer_count: Int) -> List<Text> {
   shown
 }
 
+// The same, for a visitor who says yes this many times.
+pub fn visit_for(survey_id: Str, answer_count: Int) -> List<Text> {
+  visit_saying(survey_id, List.filled(answer_count, Answer.picked(0)))
+}
+
 // ## Surveys that have had visitors
 
 // The survey asks "Why?", "Who with?" and "How clear?", and each visit begins one further on.
 pub fn after_four_visits(evaluator: TestClient) -> Text {
   id = opened_with_each_kind(evaluator)
-  visit_saying(id, [:wrote("The café"), :picked(1), :picked(4)])
-  visit_saying(id, [:picked(1), :picked(1)])
-  visit_saying(id, [:picked(4), :wrote("=Tusks"), :picked(0)])
-  visit_saying(id, [])
+  _ = visit_saying(id, [:wrote("The café"), :picked(1), :picked(4)])
+  _ = visit_saying(id, [:picked(1), :picked(1)])
+  _ = visit_saying(id, [:picked(4), :wrote("=Tusks"), :picked(0)])
+  _ = visit_saying(id, [])
   id
 }
 

@@ -2,11 +2,9 @@
 import test_server { every_time }
 import test_tabs { BrowserTab, css, open_tab, TabStorageArea }
 import server/scenarios { anonymous, becomes_true, wait }
-import ../share/wording { Wording }
 import ./gallery
-import ./helpers { drafted, open_now, opened, opened_with_each_kind, signed_in }
+import ./helpers { in_writing, open_now, opened, opened_asking, opened_with_each_kind, signed_in }
 import ./main { play }
-import ./questions
 import ./surveys
 import ./answers
 import ./results
@@ -46,14 +44,7 @@ test "a visitor answers one question at a time, and the next begins further on" 
 
 test "what's written for one question isn't stored on the device, or left for the next" {
   play(() => {
-    admin = signed_in("admin")
-    id = drafted(admin, [])
-    for prompt in ["Why?", "How?"] {
-      admin.send(Server.questions.add(id, Wording { prompt, format: :written }))
-    }
-
-    open_now(admin, id)
-    tab = kiosk(id)
+    tab = kiosk(opened_asking(signed_in("admin"), [in_writing("Why?"), in_writing("How?")]))
     tab.click("Start")
     expect tab.attribute("Your answer", "data-never-store") is not none
     tab.type("Your answer", "Mammoths")

@@ -2,15 +2,14 @@ import tasks
 import test_tabs
 import server/scenarios { TestClient, anonymous }
 import ../share/stretch { Stretch }
-import ../share/wording { Answer, Comment, ScaleEnds, Wording }
+import ../share/wording { Answer, Comment, Wording }
 import ./answers
 import ./entries
 import ./helpers {
-  after_four_visits, arrive, at, drafted, invited, open_now, opened_with_each_kind,
-  set_stretch_aside, set_visit_aside, signed_in, the_morning, visit_saying,
+  after_four_visits, arrive, at, drafted, in_writing, invited, on_a_scale, opened_asking,
+  opened_with_each_kind, set_stretch_aside, set_visit_aside, signed_in, the_morning, visit_saying,
 }
 import ./main { play, play_with_memory }
-import ./questions
 
 test "a curator downloads a row for each visit, and a visitor can't" with scenarios {
   play(() => {
@@ -54,7 +53,7 @@ test "a removed answer leaves an empty cell, and the rest of its row" with scena
   play(() => {
     admin = signed_in("admin")
     id = opened_with_each_kind(admin)
-    visit_saying(id, [:wrote("Tusks"), :picked(1), :picked(4)])
+    _ = visit_saying(id, [:wrote("Tusks"), :picked(1), :picked(4)])
     admin.send(Server.answers.remove(id, 0, 0))
     rows = csv.rows(admin.get("/surveys/{id}/visits.csv").body, ',')
     expect rows[1..].map(row => row[2..].join("|")) == ["A|3|finished|||Family|5|"]
@@ -65,16 +64,12 @@ test "what a spreadsheet would turn into a date or another number is marked"
     with scenarios, test_tabs {
   play(() => {
     admin = signed_in("admin")
-    id = drafted(admin, [])
-    for format in [Format.choice("1-2\n007\n12\nFamily"), :written, :scale(ScaleEnds {})] {
-      admin.send(Server.questions.add(id, Wording { prompt: "Well?", format }))
-    }
-
-    open_now(admin, id)
-    visit_saying(id, [:picked(0), :wrote("10/10"), :picked(3)])
-    visit_saying(id, [:wrote("lovely"), :picked(3), :picked(1)])
-    visit_saying(id, [:picked(0), :picked(2)])
-    visit_saying(id, [:picked(3)])
+    choice = Wording { prompt: "Well?", format: :choice("1-2\n007\n12\nFamily") }
+    id = opened_asking(admin, [choice, in_writing("Well?"), on_a_scale("Well?")])
+    _ = visit_saying(id, [:picked(0), :wrote("10/10"), :picked(3)])
+    _ = visit_saying(id, [:wrote("lovely"), :picked(3), :picked(1)])
+    _ = visit_saying(id, [:picked(0), :picked(2)])
+    _ = visit_saying(id, [:picked(3)])
     _ = set_visit_aside(admin, id, 4, "3-5")
     rows = csv.rows(admin.get("/surveys/{id}/visits.csv").body, ',')
     expect rows.map(row => "{row[0]}|{row[2..].join("|")}") == [
@@ -125,13 +120,8 @@ const longest: Comment = "😀".repeat(500)
 
 // Opens a survey of twelve written questions, and has each visitor give the longest answers.
 fn after_flood(evaluator: TestClient, visits: Int) -> Text {
-  id = drafted(evaluator, [])
-  for _ in 0..12 {
-    evaluator.send(Server.questions.add(id, Wording { prompt: "Well?", format: :written }))
-  }
-
-  open_now(evaluator, id)
-  for _ in 0..visits { visit_saying(id, List.filled(12, Answer.wrote(longest))) }
+  id = opened_asking(evaluator, List.filled(12, in_writing("Well?")))
+  for _ in 0..visits { _ = visit_saying(id, List.filled(12, Answer.wrote(longest))) }
   id
 }
 
