@@ -5,7 +5,7 @@ import extra/data_table { Query }
 import server/scenarios { anonymous, kill, move_clock, start, wait }
 import ./entries
 import ./helpers {
-  arrive, at, between, drafted, invited, open_now, opened, say_yes, set_stretch_aside,
+  add_crowd, arrive, at, between, drafted, invited, open_now, opened, say_yes, set_stretch_aside,
   set_visit_aside, signed_in, the_morning, visit_for, wait_until, yes_or_no,
 }
 import ./main { play }
@@ -118,7 +118,7 @@ test "a visit that's set aside isn't one of the 30 that the verdict and the esti
   play(() => {
     admin = signed_in("admin")
     id = opened(admin, ["Age?", "Budget?", "Comfy?"])
-    for _ in 0..30 { _ = visit_for(id, 3) }
+    add_crowd(id, "3".repeat(30))
     (rates, shorter) = (admin.open_tab("/surveys/{id}"), admin.open_tab("/surveys/{id}/shorter"))
     shorter.click("Budget?")
     expect rates.texts(css(".verdict h2")) == ["Nearly everyone finishes"]

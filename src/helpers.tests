@@ -151,7 +151,25 @@ pub fn visit_for(survey_id: Str, answer_count: Int) -> List<Text> {
   visit_saying(survey_id, List.filled(answer_count, Answer.picked(0)))
 }
 
+// A crowd has a hex digit for each visit in turn, which is how many questions it answers. So in
+// "30c" the first visitor answers three, the second none and the third twelve.
+pub fn add_crowd(survey_id: Str, crowd: Str) {
+  for number, digit in crowd.bytes {
+    _ = visit_for(survey_id, digit.to_digit(16) else panic("it's a digit"))
+
+    // A survey takes 200 visits a minute.
+    if number % 200 == 199 { wait(61s) }
+  }
+}
+
 // ## Surveys that have had visitors
+
+// Its questions are the first `size` letters.
+pub fn after_crowd(evaluator: TestClient, size: Size, crowd: Str) -> Text {
+  id = opened(evaluator, ["A", "B", "C", "D", "E", "F"][..size])
+  add_crowd(id, crowd)
+  id
+}
 
 // The survey asks "Why?", "Who with?" and "How clear?", and each visit begins one further on.
 pub fn after_four_visits(evaluator: TestClient) -> Text {
@@ -167,7 +185,7 @@ pub fn after_four_visits(evaluator: TestClient) -> Text {
 //   A B C done   B left   C A left   A B left   B C A done   C A B left   A B left
 pub fn after_seven_visits(evaluator: TestClient) -> Text {
   id = opened(evaluator, ["Age?", "Budget?", "Comfy?"])
-  for answer_count in [3, 0, 1, 1, 3, 2, 1] { _ = visit_for(id, answer_count) }
+  add_crowd(id, "3011321")
   id
 }
 

@@ -1,11 +1,12 @@
 import tasks
 import test_tabs { BrowserTab, css, role }
-import server/scenarios { TestClient, anonymous, becomes_true, kill, start, wait }
+import server/scenarios { anonymous, becomes_true, kill, start, wait }
+import ../share/wording { letter }
 import ./entries
 import ./gallery
 import ./helpers {
-  after_seven_visits, arrive, invited, opened, say_yes, set_idle_seconds, set_visit_aside,
-  signed_in, visit_for,
+  add_crowd, after_crowd, after_seven_visits, arrive, invited, opened, say_yes, set_idle_seconds,
+  set_visit_aside, signed_in, visit_for,
 }
 import ./main { play }
 import ./answers
@@ -150,30 +151,30 @@ test "the verdict waits for 30 visits, and then names the cause" with test_tabs 
     admin = signed_in("admin")
 
     // Each three visitors begin at Age, Budget and Comfy, and answer this many questions.
-    (answer_counts, verdict, evidence) = each(
+    (three, verdict, evidence) = each(
       (
-        [1, 0, 2],
+        "102",
         "It's question B",
         "Question B, “Budget?”, loses 100% of those who reach it. The others lose 0%.",
       ),
       (
-        [2, 2, 2],
+        "222",
         "It's the length",
         "Visitors tire. From the 3rd position on, the quitting rate is 100%, up from 0%.",
       ),
       (
-        [0, 0, 0],
+        "000",
         "It's the first screen",
         "100% leave at their first question, without answering anything.",
       ),
-      ([3, 3, 3], "Nearly everyone finishes", ""),
+      ("333", "Nearly everyone finishes", ""),
     )
 
     id = opened(admin, ["Age?", "Budget?", "Comfy?"])
-    for number in 0..29 { _ = visit_for(id, answer_counts[number % 3]) }
+    add_crowd(id, three.repeat(10)[..29])
     tab = admin.open_tab("/surveys/{id}")
     expect tab.texts(css(".verdict h2")) == ["Too early to say"]
-    _ = visit_for(id, answer_counts[2])
+    add_crowd(id, three[2..])
     expect becomes_true(5s, () => tab.texts(css(".verdict h2")) == [verdict])
     expect tab.texts(css(".verdict li")).join(" ") == evidence
   })
@@ -185,7 +186,7 @@ test "nearly everyone finishes if nine in ten do, and not if fewer do" with test
     id = after_crowd(admin, 3, "000" + "3".repeat(27))
     tab = admin.open_tab("/surveys/{id}")
     expect tab.texts(css(".verdict h2")) == ["Nearly everyone finishes"]
-    _ = visit_for(id, 0)
+    add_crowd(id, "0")
     expect becomes_true(5s, () => tab.texts(css(".verdict h2")) == ["No one cause stands out"])
   })
 }
@@ -193,10 +194,9 @@ test "nearly everyone finishes if nine in ten do, and not if fewer do" with test
 test "the verdict names each of two bad questions" with test_tabs {
   play(() => {
     admin = signed_in("admin")
-    id = opened(admin, ["A", "B", "C", "D", "E"])
 
     // Everyone leaves at the first of B and D that they come to.
-    for number in 0..60 { _ = visit_for(id, [1, 0, 1, 0, 2][number % 5]) }
+    id = after_crowd(admin, 5, "10102".repeat(12))
     tab = admin.open_tab("/surveys/{id}")
     expect tab.texts(css(".verdict h2")) == ["It's questions B and D"]
     expect tab.texts(css(".verdict li")).sorted() == [
@@ -209,10 +209,9 @@ test "the verdict names each of two bad questions" with test_tabs {
 test "the verdict doesn't say that every question loses people when it's first" with test_tabs {
   play(() => {
     admin = signed_in("admin")
-    id = opened(admin, ["A", "B", "C"])
 
     // Only those who begin at B leave.
-    for number in 0..60 { _ = visit_for(id, [3, 0, 3][number % 3]) }
+    id = after_crowd(admin, 3, "303".repeat(20))
     expect admin.open_tab("/surveys/{id}").texts(css(".verdict li")).last()
       == "33% leave at their first question, without answering anything."
   })
@@ -222,13 +221,9 @@ test "the verdict doesn't say that positions are alike when the early ones lose 
     with test_tabs {
   play(() => {
     admin = signed_in("admin")
-    id = opened(admin, ["A", "B", "C", "D", "E"])
 
     // Four leave at each of the first two positions, which is one too few to name a cause.
-    for number in 0..40 {
-      _ = visit_for(id, if number < 8 { number / 4 } else { 5 })
-    }
-
+    id = after_crowd(admin, 5, "00001111" + "5".repeat(32))
     tab = admin.open_tab("/surveys/{id}")
     expect tab.texts(css(".position-rates b")) == ["10%", "11%", "0%", "0%", "0%"]
     expect tab.texts(css(".verdict p")).last()
@@ -239,8 +234,7 @@ test "the verdict doesn't say that positions are alike when the early ones lose 
 test "the length isn't blamed when the shortest version would keep nobody more" with test_tabs {
   play(() => {
     admin = signed_in("admin")
-    id = opened(admin, ["A", "B", "C", "D", "E"])
-    for number in 0..60 { _ = visit_for(id, [1, 5][number % 2]) }
+    id = after_crowd(admin, 5, "15".repeat(30))
     tab = admin.open_tab("/surveys/{id}/shorter")
     expect tab.texts(css(".by-length b")) == ["100%", "50%", "50%", "50%", "50%"]
     tab.visit("/surveys/{id}")
@@ -255,10 +249,10 @@ test "early leaving is told from tiring, on the survey and in the list" with tes
     admin = signed_in("admin")
 
     // Visitors answer this many questions, in turn and over again.
-    crowd: (Int, List<Int>, Str, List<Text>) = each(
+    crowd: (Int, Str, Str, List<Text>) = each(
       (
         5,
-        [1, 5],
+        "15",
         "It's the start",
         [
           "Visitors leave early: 0% at their first question, and 50% of the rest at their second. Later positions lose 0%.",
@@ -266,7 +260,7 @@ test "early leaving is told from tiring, on the survey and in the list" with tes
       ),
       (
         5,
-        [0, 0, 1, 5],
+        "0015",
         "It's the start",
         [
           "Visitors leave early: 50% at their first question, and 50% of the rest at their second. Later positions lose 0%.",
@@ -274,7 +268,7 @@ test "early leaving is told from tiring, on the survey and in the list" with tes
       ),
       (
         5,
-        [1, 5, 1, 4],
+        "1514",
         "It's the length, and the start",
         [
           "Visitors tire. From the 5th position on, the quitting rate is 50%, up from 0%.",
@@ -283,30 +277,26 @@ test "early leaving is told from tiring, on the survey and in the list" with tes
       ),
       (
         5,
-        [3, 4, 5, 5],
+        "3455",
         "It's the length",
         ["Visitors tire. From the 4th position on, the quitting rate is 29%, up from 0%."],
       ),
       (
         5,
-        [1],
+        "1",
         "It's the start",
         ["Visitors leave early: 0% at their first question, and 100% of the rest at their second."],
       ),
       (
         2,
-        [1, 1, 2, 2],
+        "1122",
         "It's the start",
         ["Visitors leave early: 0% at their first question, and 50% of the rest at their second."],
       ),
     )
 
-    (size, answer_counts, verdict, evidence) = crowd
-    id = opened(admin, ["A", "B", "C", "D", "E"][..size])
-    for number in 0..60 {
-      _ = visit_for(id, answer_counts[number % answer_counts.size])
-    }
-
+    (size, pattern, verdict, evidence) = crowd
+    _ = after_crowd(admin, size, pattern.repeat(60 / pattern.size))
     tab = admin.open_tab("/")
     expect tab.texts(css(".outcome > strong")) == [verdict]
     tab.click("Ice Age")
@@ -318,10 +308,9 @@ test "early leaving is told from tiring, on the survey and in the list" with tes
 test "the start isn't named when bad questions explain the second position" with test_tabs {
   play(() => {
     admin = signed_in("admin")
-    id = opened(admin, ["A", "B", "C", "D"])
 
     // Everyone leaves on reaching B or D.
-    for number in 0..40 { _ = visit_for(id, [1, 0][number % 2]) }
+    id = after_crowd(admin, 4, "10".repeat(20))
     tab = admin.open_tab("/surveys/{id}")
     expect tab.texts(css(".position-rates b")) == ["50%", "100%", "–", "–"]
     expect tab.texts(css(".verdict h2")) == ["It's questions B and D"]
@@ -349,7 +338,7 @@ test "an evaluator drafts a version without the question that's to blame" with t
     id = opened(admin, ["Age?", "Budget?", "Comfy?"])
 
     // Of those who begin at each question, half leave at Budget, and the rest finish.
-    for number in 0..36 { _ = visit_for(id, [1, 0, 2, 3, 3, 3][number % 6]) }
+    add_crowd(id, "102333".repeat(6))
     tab = admin.open_tab("/surveys/{id}/shorter")
     expect not tab.is_checked("Budget?") and tab.texts(css(".estimate b")) == ["About 100%"]
     for question in ["Budget?", "Age?"] { tab.click(question) }
@@ -363,37 +352,23 @@ test "an evaluator drafts a version without the question that's to blame" with t
   })
 }
 
-// Ticks just these questions, and returns the percentage that the page then gives.
-fn figure_for(tab: BrowserTab, ticked: [Str]) -> Int {
-  for question in ["Age?", "Budget?", "Comfy?"] {
-    if tab.is_checked(question) != ticked.has(question) { tab.click(question) }
-  }
-
-  figure = tab.texts(css(".estimate b"))[0]
-  figure.replace("About ", "").replace("%", "").to_int() else panic("it's a plain percentage")
-}
-
 test "a shorter version keeps the visitors who finished the whole survey" with test_tabs {
   play(() => {
     admin = signed_in("admin")
-    id = opened(admin, ["Age?", "Budget?", "Comfy?"])
 
-    // All who begin at Age finish. Of the ten who begin at each of the others, six leave at once.
-    for number in 0..30 {
-      _ = visit_for(id, if number % 3 == 0 or number >= 18 { 3 } else { 0 })
-    }
-
+    // All who begin at A finish. Of the ten who begin at each of the others, six leave at once.
+    id = after_crowd(admin, 3, "300".repeat(6) + "333".repeat(4))
     tab = admin.open_tab("/surveys/{id}/shorter")
-    expect figure_for(tab, ["Age?", "Budget?", "Comfy?"]) == 60
-    expect tab.is_visible("finish the survey as it is.")
+    expect estimate_for(tab, "ABC") == ["60%", "finish the survey as it is."]
     expect tab.texts(css(".by-length small")) == ["18 of 30", "18 of 30", "18 of 30"]
+    expect estimate_for(tab, "BC")[..2]
+      == ["About 60%", "would finish, against 60% now. That's about 18 of the 30 so far."]
 
-    expect figure_for(tab, ["Budget?", "Comfy?"]) == 60
-    expect tab.is_visible("would finish, against 60% now. That's about 18 of the 30 so far.")
-
-    for pair in [["Age?", "Budget?"], ["Age?", "Comfy?"], ["Budget?", "Comfy?"]] {
-      for_both = figure_for(tab, pair)
-      for question in pair { expect 60 <= for_both <= figure_for(tab, [question]) <= 100 }
+    for pair in ["AB", "AC", "BC"] {
+      for_both = percent_in(estimate_for(tab, pair))
+      for question in [pair[..1], pair[1..]] {
+        expect 60 <= for_both <= percent_in(estimate_for(tab, question)) <= 100
+      }
     }
   })
 }
@@ -401,15 +376,15 @@ test "a shorter version keeps the visitors who finished the whole survey" with t
 test "from the 30th visit, a question that loses everyone decides the estimate" with test_tabs {
   play(() => {
     admin = signed_in("admin")
-    id = opened(admin, ["Age?", "Budget?", "Comfy?"])
-    for number in 0..29 { _ = visit_for(id, [1, 0, 2][number % 3]) }
-    tab = admin.open_tab("/surveys/{id}/shorter")
-    tab.click("Budget?")
-    expect tab.is_visible("An estimate needs at least 30 visits. There have been 29.")
 
-    _ = visit_for(id, 2)
+    // Everyone leaves on reaching B.
+    id = after_crowd(admin, 3, "102".repeat(10)[..29])
+    tab = admin.open_tab("/surveys/{id}/shorter")
+    expect estimate_for(tab, "AC") == ["An estimate needs at least 30 visits. There have been 29."]
+
+    add_crowd(id, "2")
     expect becomes_true(5s, () => tab.texts(css(".estimate b")) == ["About 100%"])
-    expect figure_for(tab, ["Age?", "Comfy?"]) == 100 and figure_for(tab, ["Age?", "Budget?"]) == 0
+    expect estimate_for(tab, "AC")[0] == "About 100%" and estimate_for(tab, "AB")[0] == "About 0%"
   })
 }
 
@@ -419,11 +394,11 @@ test "if two questions lose everyone, there's only an estimate for one question"
     id = opened(admin, ["Age?", "Budget?", "Comfy?", "Debts?"])
 
     // Nobody leaves at Age or Comfy, and whoever gets to a second question finds Budget or Debts.
-    for number in 0..40 { _ = visit_for(id, [1, 0][number % 2]) }
+    add_crowd(id, "10".repeat(20))
     tab = admin.open_tab("/surveys/{id}/shorter")
     expect not tab.is_checked("Budget?") and not tab.is_checked("Debts?")
     expect estimate_shown(tab) == too_few(0)
-    expect figure_for(tab, ["Age?"]) == 100 and figure_for(tab, ["Budget?"]) == 0
+    expect estimate_for(tab, "A")[0] == "About 100%" and estimate_for(tab, "B")[0] == "About 0%"
   })
 }
 
@@ -433,7 +408,7 @@ test "if everyone finishes twelve questions, they'd finish any fewer" with test_
     admin = signed_in("admin")
     prompts = List.filled_by(12, index => "Question {index}?")
     id = opened(admin, prompts.map(prompt => prompt[..]))
-    for _ in 0..36 { _ = visit_for(id, 12) }
+    add_crowd(id, "c".repeat(36))
     tab = admin.open_tab("/surveys/{id}/shorter")
     for index in [5, 0, 11, 3, 8, 1, 10, 6, 2, 9, 4] {
       tab.click(prompts[index])
@@ -443,37 +418,30 @@ test "if everyone finishes twelve questions, they'd finish any fewer" with test_
 }
 
 // In each run of eight visits, the first, second and fourth leave on reaching B, the sixth leaves
-// on reaching C, and the others finish. Visits are numbered from 1.
-fn add_eights(id: Str, first: Int, last: Int) {
-  for number in first..=last {
-    (until_b, until_c) = ([1, 0, 2][(number - 1) % 3], [2, 1, 0][(number - 1) % 3])
-    _ = visit_for(id, [until_b, until_b, 3, until_b, 3, until_c, 3, 3][(number - 1) % 8])
-
-    // A survey takes 200 visits a minute.
-    if number % 200 == 0 { wait(61s) }
-  }
-}
-
-const letters: [Str] = ["A", "B", "C", "D", "E", "F"]
+// on reaching C, and the others finish. It takes three runs to come round to A again.
+const eights = "103130332132313302303233".repeat(42)
 
 fn estimate_shown(tab: BrowserTab) -> List<Text> { tab.texts(css(".estimate > :is(b, p)")) }
 
-// Ticks just these letters, and returns what the page then says.
+// Ticks just the questions that have these letters, and returns what the page then says.
 fn estimate_for(tab: BrowserTab, ticked: Str) -> List<Text> {
-  for question in letters[..tab.count(css(".keep-list input"))] {
-    box = css("input[aria-label={question}]")
-    if tab.is_checked(box) != ticked.contains(question) { tab.click(box) }
+  for index in 0..tab.count(css(".keep-list input")) {
+    box = css(".keep-list label:nth-child({index + 1}) input")
+    if tab.is_checked(box) != ticked.contains(letter(index)) { tab.click(box) }
   }
 
   estimate_shown(tab)
+}
+
+fn percent_in(estimate: [Text]) -> Int {
+  estimate[0].replace("About ", "").replace("%", "").to_int() else panic("it's a plain percentage")
 }
 
 test "an estimate is rounded to 5% and has a margin, unlike what's counted" with test_tabs {
   set_time_limit(2m)
   play(() => {
     admin = signed_in("admin")
-    id = opened(admin, ["A", "B", "C"])
-    add_eights(id, 1, 30)
+    id = after_crowd(admin, 3, eights[..30])
     tab = admin.open_tab("/surveys/{id}/shorter")
     expect estimate_for(tab, "ABC") == ["47%", "finish the survey as it is."]
     expect estimate_for(tab, "") == ["Tick at least one question."]
@@ -489,7 +457,7 @@ test "an estimate is rounded to 5% and has a margin, unlike what's counted" with
     expect estimate_shown(tab) == ["An estimate needs at least 30 visits. There have been 29."]
 
     admin.send(Server.entries.undo(id, entry))
-    add_eights(id, 31, 60)
+    add_crowd(id, eights[30..60])
     wait(5s)
     expect estimate_shown(tab) == [
       "About 85%",
@@ -508,8 +476,7 @@ test "an open screen's margin follows the visits that count" with test_tabs {
   set_time_limit(2m)
   play(() => {
     admin = signed_in("admin")
-    id = opened(admin, ["A", "B", "C"])
-    add_eights(id, 1, 99)
+    id = after_crowd(admin, 3, eights[..99])
     tab = admin.open_tab("/surveys/{id}/shorter")
     after_99: List<Text> = [
       "About 85%",
@@ -543,15 +510,14 @@ test "from the 1,000th visit, an estimate isn't rounded to 5%" with test_tabs {
   set_time_limit(3m)
   play(() => {
     admin = signed_in("admin")
-    id = opened(admin, ["A", "B", "C"])
-    add_eights(id, 1, 999)
+    id = after_crowd(admin, 3, eights[..999])
     tab = admin.open_tab("/surveys/{id}/shorter")
     expect estimate_for(tab, "AB") == [
       "About 60%",
       "would finish, against 50% now. That's about 599 of the 999 so far.",
       "Give or take 10 percentage points.",
     ]
-    add_eights(id, 1_000, 1_000)
+    add_crowd(id, eights[999..1_000])
     wait(5s)
     expect estimate_shown(tab) == [
       "About 61%",
@@ -578,13 +544,9 @@ test "an estimate isn't rounded up to everyone" with test_tabs {
 test "an estimate isn't rounded down past those who finished" with test_tabs {
   play(() => {
     admin = signed_in("admin")
-    id = opened(admin, ["A", "B", "C"])
 
     // The first twenty leave on reaching B, and the rest finish.
-    for number in 0..52 {
-      _ = visit_for(id, if number < 20 { [1, 0, 2][number % 3] } else { 3 })
-    }
-
+    id = after_crowd(admin, 3, "102".repeat(7)[..20] + "3".repeat(32))
     tab = admin.open_tab("/surveys/{id}/shorter")
     expect estimate_for(tab, "ABC") == ["62%", "finish the survey as it is."]
     expect estimate_for(tab, "AB") == [
@@ -593,17 +555,6 @@ test "an estimate isn't rounded down past those who finished" with test_tabs {
       "Give or take 20 percentage points.",
     ]
   })
-}
-
-// A crowd has a digit for each visit, which is how many questions it answered.
-fn after_crowd(evaluator: TestClient, size: Size, crowd: Str) -> Text {
-  id = opened(evaluator, letters[..size])
-  for number, digit in crowd.bytes {
-    _ = visit_for(id, digit.to_digit(10) else panic("it's a digit"))
-    if number % 200 == 199 { wait(61s) }
-  }
-
-  id
 }
 
 test "a shorter version still has a first screen" with test_tabs {
@@ -669,7 +620,7 @@ test "too few visits is the reason until the 30th, and then too few who answered
     id = after_crowd(admin, 3, "0".repeat(29))
     tab = admin.open_tab("/surveys/{id}/shorter")
     expect estimate_for(tab, "AB") == ["An estimate needs at least 30 visits. There have been 29."]
-    _ = visit_for(id, 0)
+    add_crowd(id, "0")
     expect becomes_true(5s, () => estimate_shown(tab) == too_few(0))
   })
 }
@@ -749,7 +700,7 @@ test "every screen of a twelve-question survey fits a phone" with test_tabs {
   play(() => {
     admin = signed_in("admin")
     id = opened(admin, ["Would you describe your visit as worthwhile?"; 12])
-    for answer_count in [12, 3] { _ = visit_for(id, answer_count) }
+    add_crowd(id, "c3")
     tab = admin.open_tab("/")
     tab.resize(360, 740)
     for screen in ["Ice Age", "Shorter version", "Answers", "Visits", "Setup", "Preview", "Start"] {

@@ -2,8 +2,8 @@ import test_tabs { css }
 import extra/data_table { Query }
 import server/scenarios { anonymous, becomes_true }
 import ./helpers {
-  arrive, at, column, countdown, invited, narrow, opened, signed_in, tab_in, the_morning, visit_for,
-  wait_until,
+  add_crowd, arrive, at, column, countdown, invited, narrow, opened, signed_in, tab_in, the_morning,
+  visit_for, wait_until,
 }
 import ./main { play }
 
@@ -44,7 +44,7 @@ test "each visit is listed as it goes, in the reader's time zone, and only for s
     expect tab.is_visible("There are no visits to list.")
 
     wait_until(at("10:10:20"))
-    for answer_count in [3, 1] { _ = visit_for(id, answer_count) }
+    add_crowd(id, "31")
     _ = visit_for(opened(admin, ["X", "Y"]), 0)
     ticket = arrive(id).ticket
     expect becomes_true(5s, () => column(tab, 4) == ["answering", "walked away", "finished"])
