@@ -217,7 +217,7 @@ pub fn between(from: Str, to: Str, on: Str = day) -> Stretch {
 
 pub fn wait_until(moment: Moment) { wait(moment - Clock.now()) }
 
-// ## Setting aside, and the Visits tab
+// ## Setting aside
 
 // Each of these returns the entry's id. A visit goes by the number that staff know it by.
 pub fn set_stretch_aside(evaluator: TestClient, id: Str, from: Str, to: Str, why: Reason) -> Text {
@@ -232,6 +232,10 @@ pub fn set_visit_aside(
 ) -> Text {
   evaluator.send(Server.entries.add(id, :visit(number - 1), why))
 }
+
+// ## Reading the page
+
+pub fn estimate_shown(tab: BrowserTab) -> List<Text> { tab.texts(css(".estimate > :is(b, p)")) }
 
 pub fn narrow(tab: BrowserTab, from: Str, to: Str, on: Str = day) {
   tab.type("From", "{on}T{from}")
