@@ -20,32 +20,63 @@ const fitting_rounds = 50
 
 type Chance = F64 where 0.0 <= it <= 1.0
 
-// `kept` has each question at most once. Gives none if too little has been seen to go on.
-pub fn finishing_share(tally: Tally, kept: [Size]) -> F64? {
+// What was counted limits an estimate. Of the `visits` so far, the `least` who would have finished
+// a version are those who finished the whole survey. The `most` are all but those who left having
+// been shown only its questions.
+pub data Limits { visits: Int, least: Int, most: Int }
+  where 0 <= least <= visits and least <= most and visits > 0
+
+pub fn Limits.least_share(self) -> F64 { F64(@least) / F64(@visits) }
+pub fn Limits.most_share(self) -> F64 { F64(@most) / F64(@visits) }
+
+pub fn Limits.clamp(self, share: F64) -> F64 {
+  claim if 0.0 <= share <= 1.0 {
+    0.0 <= result <= 1.0 and @least_share() <= result <= @most_share()
+  }
+
+  share.clamp(@least_share(), @most_share())
+}
+
+// The share who would finish a version.
+pub data Estimate { share: F64, limits: Limits }
+
+pub fn Estimate.is_within_limits(self) -> Bool {
+  0.0 <= @share <= 1.0 and @limits.least_share() <= @share <= @limits.most_share()
+}
+
+// Why there's too little to go on. If several apply, it's the first.
+pub type NoEstimate = nothing_kept | too_few_visits | too_few_answerers(Int) | question_not_shown
+
+// `kept` has each question at most once.
+pub fn Estimate.of(tally: Tally, kept: [Size]) -> Estimate fails NoEstimate {
   require are_among(kept, tally.size())
 
   // It takes 30 visits, five visitors who answered this many questions, and someone who was shown
   // each of them.
-  claim (result is not none)
+  claim succeeds
     == (tally.visits >= 30
       and kept.size > 0
       and tally.would_finish[kept.size - 1] >= 5
       and every question in kept { tally.by_question[question].reached != 0 })
 
-  claim if result is some(share) { 0.0 <= share <= 1.0 }
+  claim if succeeds { 0.0 <= result.share <= 1.0 }
 
   // Those who finished the whole survey would have finished any part of it.
-  claim if result is some(share) { share >= F64(tally.finished) / F64(tally.visits) }
+  claim if succeeds { result.share >= F64(tally.finished) / F64(tally.visits) }
 
   // Those who left having been shown only its questions would have left it too.
-  claim if result is some(share) { share <= F64(tally.most_finishers(kept)) / F64(tally.visits) }
+  claim if succeeds {
+    result.share <= F64(tally.most_finishers(kept)) / F64(tally.visits)
+  }
 
-  if tally.visits < min_visits or kept.is_empty() { return none }
-  if tally.would_finish[kept.size - 1] < min_answerers { return none }
-  if kept.any(question => tally.by_question[question].reached == 0) { return none }
+  if kept.is_empty() { fail :nothing_kept }
+  if tally.visits < min_visits { fail :too_few_visits }
+  answerers = tally.would_finish[kept.size - 1]
+  if answerers < min_answerers { fail :too_few_answerers(answerers) }
+  if kept.any(question => tally.by_question[question].reached == 0) { fail :question_not_shown }
 
-  (least, most) = (F64(tally.finished), F64(tally.most_finishers(kept)))
-  F64(product(hurdles(tally, kept))).clamp(least / F64(tally.visits), most / F64(tally.visits))
+  limits = Limits { visits: tally.visits, least: tally.finished, most: tally.most_finishers(kept) }
+  Estimate { share: limits.clamp(product(hurdles(tally, kept))), limits }
 }
 
 // Whether these could be some of the questions of a survey that has `size`.

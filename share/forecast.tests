@@ -9,7 +9,7 @@ fn risk(question: Size, position: Size) -> F64 {
 
 test "the estimate is close to what happens when the shorter survey is really run" {
   kept: List<Size> = each([0, 2], [1, 3], [0, 2, 3, 4], [0, 1, 2, 3, 4])
-  estimate = finishing_share(made_up_tally(5, 20_000, 1, risk), kept) else panic("there's plenty")
+  estimate = Estimate.of(made_up_tally(5, 20_000, 1, risk), kept).share
   size = QuestionCount.of(kept.size) else panic("it's from 2 to 5")
   rerun = made_up_tally(size, 20_000, 2, (question, position) => risk(kept[question], position))
   expect (estimate - F64(rerun.finished) / 20_000.0).abs() < 0.02
@@ -17,13 +17,14 @@ test "the estimate is close to what happens when the shorter survey is really ru
 
 test "a question that loses everyone decides the estimate" {
   tally = made_up_tally(3, 30, 0, (question, _) => F64(Int(question == 1)))
-  expect finishing_share(tally, [0, 2]) == 1.0 and finishing_share(tally, [0, 1]) == 0.0
+  expect Estimate.of(tally, [0, 2]).share == 1.0 and Estimate.of(tally, [0, 1]).share == 0.0
 }
 
 test "there's no estimate from a few visits, or for a length that nobody got to" {
-  expect finishing_share(made_up_tally(5, 29, 0, risk), [0, 2]) is none
+  expect Estimate.of(made_up_tally(5, 29, 0, risk), [0, 2]) fails :too_few_visits
   tally = made_up_tally(4, 40, 0, (_, position) => F64(Int(position == 1)))
-  expect finishing_share(tally, [0, 1, 2]) is none and finishing_share(tally, []) is none
+  expect Estimate.of(tally, [0, 1, 2]) fails :too_few_answerers(0)
+  expect Estimate.of(tally, []) fails :nothing_kept
 }
 
 test "an estimate is always a share" (size: QuestionCount, seed: u16, risks: [u8; 12], keep: u16) {
@@ -32,7 +33,7 @@ test "an estimate is always a share" (size: QuestionCount, seed: u16, risks: [u8
   })
 
   kept = List.filled_by(size, question => Size(question)).filter(it => (Int(keep) >> it) % 2 == 1)
-  expect 0.0 <= (finishing_share(tally, kept) else 0.0) <= 1.0
+  expect 0.0 <= (Estimate.of(tally, kept).share catch _ { 0.0 }) <= 1.0
 }
 
 // Unticks every question in turn, so each figure is compared with the one that was showing before.
@@ -41,12 +42,13 @@ fn expect_no_drop(tally: Tally, seed: Int) {
   var before = F64(tally.finished) / F64(tally.visits), has_estimate = false
   while kept.size > 1 {
     _ = kept.remove(dice.below(kept.size))
-    if finishing_share(tally, kept) is some(after) {
-      expect before <= after <= 1.0
-      (before, has_estimate) = (after, true)
-    } else {
+    after = Estimate.of(tally, kept) catch _ {
       expect not has_estimate and tally.would_finish[kept.size - 1] < 5
+      continue
     }
+
+    expect before <= after.share <= 1.0
+    (before, has_estimate) = (after.share, true)
   }
 }
 
@@ -86,8 +88,7 @@ test "with many visits, every shorter version of six questions is estimated clos
       expected *= (1.0 - one_bad_question(question, position)) * staying[position]
     }
 
-    estimate = finishing_share(tally, kept) else panic("there's plenty")
-    expect (estimate - expected).abs() < 0.015
+    expect (Estimate.of(tally, kept).share - expected).abs() < 0.015
   }
 }
 
@@ -133,10 +134,10 @@ test "with luck ruled out, every version is estimated closely, however bad the q
       endless_crowd(size, (question, position) => tired_risk(staying[question], tiring, position))
     for keep in 1..(1 << size) - 1 {
       kept = List.filled_by(size, question => Size(question)).filter(it => (keep >> it) % 2 == 1)
-      estimate = finishing_share(tally, kept) else continue
+      estimate = Estimate.of(tally, kept) catch _ { continue }
       truth =
         true_share(kept, (question, position) => tired_risk(staying[question], tiring, position))
-      expect truth - 0.005 <= estimate <= truth + 0.005 + tiring
+      expect truth - 0.005 <= estimate.share <= truth + 0.005 + tiring
     }
   }
 }
@@ -169,11 +170,11 @@ test "nine estimates in ten are within a margin that narrows with more visits" {
     var kept = List.filled_by(size, question => Size(question))
     for _ in 0..=dice.below(size - 1) { _ = kept.remove(dice.below(kept.size)) }
 
-    estimate = finishing_share(tally, kept) else continue
+    estimate = Estimate.of(tally, kept) catch _ { continue }
     truth = true_share(kept, (question, position) => crowd.risk(question, position))
     estimates += 1
-    if (estimate - truth).abs() <= margin { close += 1 }
-    figure = rough_figure(tally, kept) else panic("there's an estimate")
+    if (estimate.share - truth).abs() <= margin { close += 1 }
+    figure = rough_figure(tally, kept)
     if (figure.share - truth).abs() * 100.0 <= F64(figure.margin) { close_as_shown += 1 }
   }
 
@@ -191,7 +192,7 @@ fn percent_within_margin(
 ) -> Int {
   figures = List
     .filled_by(crowds, seed => made_up_tally(size, visits, seed, chance))
-    .filter_map(tally => rough_figure(tally, kept))
+    .filter_map(tally => some(rough_figure(tally, kept)) catch _ { none })
   expect figures.size >= 100
 
   truth = true_share(kept, chance)

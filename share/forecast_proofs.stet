@@ -6,9 +6,8 @@ pub proof fn fewer_is_never_worse(tally: Tally, kept: [Size], fewer: [Size]) {
   require are_among(kept, tally.size()) and are_among(fewer, tally.size())
   require fewer.all(question => kept.has(question))
 
-  claim if finishing_share(tally, kept) is some(before)
-      and finishing_share(tally, fewer) is some(after) {
-    after >= before
+  claim if Estimate.of(tally, kept) returns before and Estimate.of(tally, fewer) returns after {
+    after.share >= before.share
   }
 
   fewer_rule_out_no_more(tally, kept, fewer)
@@ -22,7 +21,7 @@ pub proof fn fewer_is_never_worse(tally: Tally, kept: [Size], fewer: [Size]) {
 pub proof fn rests_on_five_visitors(size: QuestionCount, groups: [Group], kept: [Size]) {
   require are_among(kept, size)
 
-  claim if Tally.of(size, groups) returns tally and finishing_share(tally, kept) returns some(_) {
+  claim if Tally.of(size, groups) returns tally and Estimate.of(tally, kept) returns _ {
     visits_where(groups, trail => trail.answered >= kept.size) >= 5
   }
 }
@@ -35,15 +34,17 @@ pub proof fn fewer_still_has_a_figure(
   fewer: [Size],
 ) {
   require are_among(kept, size)
-  require 0 < fewer.size <= kept.size and fewer.all(question => kept.has(question))
+  require fewer.size <= kept.size and fewer.all(question => kept.has(question))
 
   claim if Tally.of(size, groups) returns tally
-      and finishing_share(tally, kept) returns some(_)
-      and finishing_share(tally, fewer) returns figure {
-    figure is not none
+      and Estimate.of(tally, kept) returns _
+      and Estimate.of(tally, fewer) fails _ {
+    fewer.is_empty()
   }
 
-  crowd_only_thins(size, groups, fewer.size - 1, kept.size - 1)
+  if fewer.size > 0 {
+    crowd_only_thins(size, groups, fewer.size - 1, kept.size - 1)
+  }
 }
 
 // After 30 visits, five visitors who finished are enough for every version to have a figure.
@@ -51,11 +52,8 @@ pub proof fn five_finishers_are_enough(size: QuestionCount, groups: [Group], kep
   require groups.all(group => group.trail.size == size)
   require kept.size > 0 and are_among(kept, size)
 
-  claim if Tally.of(size, groups) returns tally
-      and tally.visits >= 30
-      and tally.finished >= 5
-      and finishing_share(tally, kept) returns figure {
-    figure is not none
+  claim if Tally.of(size, groups) returns tally and Estimate.of(tally, kept) fails _ {
+    tally.visits < 30 or tally.finished < 5
   }
 
   finishers_reach_all(size, groups)

@@ -1,7 +1,7 @@
 // How many visitors would finish a shorter version of a survey.
 import ../../share/diagnosis { diagnose, min_visits }
-import ../../share/forecast { min_answerers }
-import ../../share/rough_figure { rough_figure }
+import ../../share/forecast { min_answerers, NoEstimate }
+import ../../share/rough_figure { Figure, rough_figure }
 import ../../share/tally { Tally }
 import ../../share/wording { min_questions, Question }
 import ../../src/account
@@ -88,7 +88,7 @@ pub view Chooser(
       </div>
       <div class="card stack">
         <div class="estimate" role="status">
-          <Estimate tally={tally} kept={@kept} set_aside={set_aside}/>
+          <EstimateText tally={tally} kept={@kept} set_aside={set_aside}/>
         </div>
         if may_draft and min_questions <= @kept.size < questions.size {
           <button on.click={await on.draft(@kept.map(index => questions[index]))}>
@@ -104,32 +104,45 @@ fn is_blamed(tally: Tally, question: Size) -> Bool {
   (diagnose(tally) else []).any(finding => finding.cause == :question(question))
 }
 
-view Estimate(tally: Tally, kept: [Size], set_aside: Int) {
+// Markup can't be drawn in a `catch`, so the view gets the reason as a value.
+type Outcome = figure(Figure) | no_estimate(NoEstimate)
+
+fn outcome(tally: Tally, kept: [Size]) -> Outcome {
+  :figure(rough_figure(tally, kept) catch reason { return :no_estimate(reason) })
+}
+
+view EstimateText(tally: Tally, kept: [Size], set_aside: Int) {
   today = percent(share(tally.finished, tally.visits))
 
-  if kept.is_empty() {
-    <p>"Tick at least one question."</p>
-  } else if kept.size == tally.size() {
+  if kept.size == tally.size() {
     <b>{today}</b>
     <p>"finish the survey as it is."</p>
-  } else if rough_figure(tally, kept) is some(figure) {
-    <b>"About {percent(figure.share)}"</b>
-    <p>
-      "would finish, against {today} now. That's about {figure.visitors} of the {tally.visits} so far."
-    </p>
-    <p>"Give or take {figure.margin} percentage points."</p>
-    <small class="muted">
-      "This is an estimate, from how much each question and each position puts people off."
-    </small>
-  } else if tally.visits < min_visits {
-    <p>
-      "An estimate needs at least {min_visits} visits. {visits_so_far(tally.visits, set_aside)}"
-    </p>
-  } else if tally.would_finish[kept.size - 1] < min_answerers {
-    <p>
-      "An estimate needs at least {min_answerers} visitors who answered this many questions. There have been {tally.would_finish[kept.size - 1]}."
-    </p>
   } else {
-    <p>"Nobody has got that far, so there's nothing to estimate from."</p>
+    match outcome(tally, kept) {
+      :figure(figure) => {
+        <b>"About {percent(figure.share)}"</b>
+        <p>
+          "would finish, against {today} now. That's about {figure.visitors} of the {tally.visits} so far."
+        </p>
+        <p>"Give or take {figure.margin} percentage points."</p>
+        <small class="muted">
+          "This is an estimate, from how much each question and each position puts people off."
+        </small>
+      }
+      :no_estimate(reason) => <p>{why_none(reason, tally.visits, set_aside)}</p>
+    }
+  }
+}
+
+fn why_none(reason: NoEstimate, visits: Int, set_aside: Int) -> Text {
+  match reason {
+    :nothing_kept => "Tick at least one question."
+    :too_few_visits => {
+      "An estimate needs at least {min_visits} visits. {visits_so_far(visits, set_aside)}"
+    }
+    :too_few_answerers(count) => {
+      "An estimate needs at least {min_answerers} visitors who answered this many questions. There have been {count}."
+    }
+    :question_not_shown => "Nobody has got that far, so there's nothing to estimate from."
   }
 }
