@@ -16,7 +16,14 @@ import ./trail { QuestionCount }
 // How many visitors have to have answered as many questions as a version has.
 pub const min_answerers = 5
 
+// The fit only creeps up on its answer, so it's stopped once it has all but settled. On the
+// ordinary crowds in forecast.tests, going on to 1,000 rounds moved no estimate by half a point,
+// where stopping at 10 was out by as much as 3.5 points.
 const fitting_rounds = 50
+
+// These find a chance to within 2^-40, or about 1e-12. An estimate multiplies at most 24 chances,
+// so that's well inside the 1e-9 that its rounding allows for.
+const halvings = 40
 
 type Chance = F64 where 0.0 <= it <= 1.0
 
@@ -117,7 +124,7 @@ fn likeliest_chance(cells: [Rate], others: [Chance]) -> Chance {
   if answers_expected(cells, others, 1.0) <= answers { return 1.0 }
 
   var low: Chance = 0.0, high: Chance = 1.0
-  for _ in 0..40 {
+  for _ in 0..halvings {
     middle: Chance = (low + high) / 2.0
     if answers_expected(cells, others, middle) <= answers { low = middle } else { high = middle }
   }

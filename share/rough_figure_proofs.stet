@@ -55,6 +55,10 @@ proof fn rounding_keeps_order(low: Estimate, high: Estimate) {
   prove few.round() <= many.round()
   prove if nearest_whole(few) returns a and nearest_whole(many) returns b { a <= b }
   prove lower_step * visits <= higher_step * visits
+
+  // A share that rounds to 0% is within 0.025_001 of it, and one that rounds to 100% is as near to
+  // that. Multiplying by the visits may be a hair out, so these allow a millionth more: 0.025_002,
+  // and 1 less that, which is 0.974_998. So its visitors can't pass those of 5%, or of 95%.
   if visits < 1_000 {
     prove if lower_step == 0 { few <= F64(visits) * 0.025_002 }
     prove if higher_step == 20 { many >= F64(visits) * 0.974_998 }
