@@ -73,7 +73,8 @@ fn margin_after(visits: Int) -> Int {
 }
 
 // The fitting can give 87.5% as 0.874999999999, which is still a half, and so has to go up. The
-// 0.025_001 here and above is half a twentieth, plus a millionth for that nudge and for float error.
+// 0.025_001 here and above is half a twentieth, plus a millionth for that nudge and for float
+// error.
 fn nearest_twentieths(share: F64) -> Int {
   require 0.0 <= share <= 1.0
 

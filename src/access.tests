@@ -3,7 +3,6 @@ import extra/data_table { Query }
 import server/access_test { Customer }
 import server/scenarios { anonymous, checkpoint }
 import server/two_worlds
-import ./account { joined }
 import ./answers
 import ./entries
 import ./gallery
@@ -105,7 +104,7 @@ const only_for_admins = """
 // This is called for each of two users, on one server. If the test can't make an export work, it
 // prints a line to add here, and a release waits for that.
 fn set_up_users(name: Str) -> Customer {
-  (user, signed_out, admin) = (joined(name), joined("old-{name}"), signed_in("admin"))
+  ((user, _), (signed_out, _), admin) = (invited(name), invited("old-{name}"), signed_in("admin"))
   expect signed_out.post("/_calls/sign_out", "").status() == 204
   ((clerk, _), (leaver, leaver_id)) =
     (invited("clerk-{name}", :evaluator), invited("left-{name}", :evaluator))

@@ -41,7 +41,6 @@ pub fn add(edit router: backend.Router) {
     jobs.when_due(database, db => db.visits.times(it => it.deadline), gallery.expire)
   })
 
-  router.background(() => account_mail.send_codes(database))
   router.background(() => account_mail.send_links(database))
 }
 
