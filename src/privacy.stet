@@ -5,12 +5,12 @@ import error
 import server/backend { Tx, User }
 import server/store
 import ../share/wording { Answer }
-import ./access
 import ./gallery { Turn, Welcome }
-import ./state { AnswerKey, Entry, EntryKey, State }
+import ./state { State }
 
-// Every export in gallery.stet, with its arguments. Give a new one a case here, and a proof below.
-type Call =
+// Every export in gallery.stet, with its arguments. Give a new one a case here and in `reply_to`,
+// and the proof below covers it.
+pub type Call =
   | welcome(survey_id: Text)
   | begin(user: User?, survey_id: Text)
   | answer(ticket: Text, position: Int, given: Answer)
@@ -48,173 +48,19 @@ fn outcome(take db: State, take tx: Tx, call: Call) -> (Reply, State) {
   (reply, db)
 }
 
-// Adding any answer, or changing one, makes no difference to how a call turns out.
-// One proof for all five takes too long.
-
-pub fn welcome_shows_none(
-  edit db: State,
-  tx: Tx,
-  key: AnswerKey,
-  secret: Answer,
-  survey_id: Text,
-) -> ProofOnly<Bool> fails nothing {
+// Swapping all the answers and entries for any others makes no difference to how a call turns out.
+// So a visitor can't learn an answer, or tell that they've been set aside.
+pub fn keeps_secrets(edit db: State, tx: Tx, other: State, call: Call) -> ProofOnly<Bool>
+    fails nothing {
   claim result
 
-  call = Call.welcome(survey_id)
   before = outcome(copy db, copy tx, call)
-  db.answers.put(key, access.sealed(secret))
+  db.answers = copy other.answers
+  db.entries = copy other.entries
   after = outcome(copy db, copy tx, call)
-  proof_only(identical(before, after))
-}
 
-pub fn begin_shows_none(
-  edit db: State,
-  tx: Tx,
-  key: AnswerKey,
-  secret: Answer,
-  user: User?,
-  survey_id: Text,
-) -> ProofOnly<Bool> fails nothing {
-  claim result
-
-  call = Call.begin(user, survey_id)
-  before = outcome(copy db, copy tx, call)
-  db.answers.put(key, access.sealed(secret))
-  after = outcome(copy db, copy tx, call)
-  proof_only(identical(before, after))
-}
-
-pub fn answer_shows_none(
-  edit db: State,
-  tx: Tx,
-  key: AnswerKey,
-  secret: Answer,
-  ticket: Text,
-  position: Int,
-  given: Answer,
-) -> ProofOnly<Bool> fails nothing {
-  claim result
-
-  call = Call.answer(ticket, position, given)
-  before = outcome(copy db, copy tx, call)
-  db.answers.put(key, access.sealed(secret))
-  after = outcome(copy db, copy tx, call)
-  proof_only(identical(before, after))
-}
-
-pub fn stay_shows_none(
-  edit db: State,
-  tx: Tx,
-  key: AnswerKey,
-  secret: Answer,
-  ticket: Text,
-) -> ProofOnly<Bool> fails nothing {
-  claim result
-
-  call = Call.stay(ticket)
-  before = outcome(copy db, copy tx, call)
-  db.answers.put(key, access.sealed(secret))
-  after = outcome(copy db, copy tx, call)
-  proof_only(identical(before, after))
-}
-
-pub fn leave_shows_none(
-  edit db: State,
-  tx: Tx,
-  key: AnswerKey,
-  secret: Answer,
-  ticket: Text,
-) -> ProofOnly<Bool> fails nothing {
-  claim result
-
-  call = Call.leave(ticket)
-  before = outcome(copy db, copy tx, call)
-  db.answers.put(key, access.sealed(secret))
-  after = outcome(copy db, copy tx, call)
-  proof_only(identical(before, after))
-}
-
-// Nor does making any entry, so a visitor can't tell that they've been set aside.
-
-pub fn welcome_ignores_entries(
-  edit db: State,
-  tx: Tx,
-  key: EntryKey,
-  entry: Entry,
-  survey_id: Text,
-) -> ProofOnly<Bool> fails nothing {
-  claim result
-
-  call = Call.welcome(survey_id)
-  before = outcome(copy db, copy tx, call)
-  db.entries.put(key, entry)
-  after = outcome(copy db, copy tx, call)
-  proof_only(identical(before, after))
-}
-
-pub fn begin_ignores_entries(
-  edit db: State,
-  tx: Tx,
-  key: EntryKey,
-  entry: Entry,
-  user: User?,
-  survey_id: Text,
-) -> ProofOnly<Bool> fails nothing {
-  claim result
-
-  call = Call.begin(user, survey_id)
-  before = outcome(copy db, copy tx, call)
-  db.entries.put(key, entry)
-  after = outcome(copy db, copy tx, call)
-  proof_only(identical(before, after))
-}
-
-pub fn answer_ignores_entries(
-  edit db: State,
-  tx: Tx,
-  key: EntryKey,
-  entry: Entry,
-  ticket: Text,
-  position: Int,
-  given: Answer,
-) -> ProofOnly<Bool> fails nothing {
-  claim result
-
-  call = Call.answer(ticket, position, given)
-  before = outcome(copy db, copy tx, call)
-  db.entries.put(key, entry)
-  after = outcome(copy db, copy tx, call)
-  proof_only(identical(before, after))
-}
-
-pub fn stay_ignores_entries(
-  edit db: State,
-  tx: Tx,
-  key: EntryKey,
-  entry: Entry,
-  ticket: Text,
-) -> ProofOnly<Bool> fails nothing {
-  claim result
-
-  call = Call.stay(ticket)
-  before = outcome(copy db, copy tx, call)
-  db.entries.put(key, entry)
-  after = outcome(copy db, copy tx, call)
-  proof_only(identical(before, after))
-}
-
-pub fn leave_ignores_entries(
-  edit db: State,
-  tx: Tx,
-  key: EntryKey,
-  entry: Entry,
-  ticket: Text,
-) -> ProofOnly<Bool> fails nothing {
-  claim result
-
-  call = Call.leave(ticket)
-  before = outcome(copy db, copy tx, call)
-  db.entries.put(key, entry)
-  after = outcome(copy db, copy tx, call)
+  // Taking the calls one at a time is quicker, and a failure then names its call. `begin` needs the
+  // longer search of `stet prove --thorough`, which proofs/found/ saves.
+  prove identical(before, after) by { cases call }
   proof_only(identical(before, after))
 }
