@@ -1,4 +1,6 @@
-// Who may see and do what. Queries and mutations get their rows from these functions.
+// Who may see and do what. The staff's exports get their surveys, visits, entries and answers from
+// these functions. gallery.stet asks here for an open survey or a ticket's visit, and then looks up
+// for itself the other rows that it needs.
 //
 // Everyone who has an account works for the museum, and may read every survey. So a function that
 // takes a `User` is for any of them, and one that takes `Staff` is for evaluators and admins.
@@ -26,6 +28,17 @@ pub fn survey(db: State, _reader: User, id: Str) -> Survey {
 // They're numbered from 0, with no gaps.
 pub fn visit_count(db: State, _reader: User, survey_id: Str) -> Int {
   db.visits.count_under(survey_id)
+}
+
+pub fn has_visit(db: State, _reader: User, key: VisitKey) -> Bool { db.visits.has(key) }
+
+// For a visit that's known to exist. It has its ticket, so don't send it on as it is.
+pub fn numbered_visit(db: State, _reader: User, key: VisitKey) -> Visit {
+  db.visits.get(key) else panic("no visit is ever deleted")
+}
+
+pub fn visit_count_in(db: State, _reader: User, survey_id: Str, stretch: Stretch) -> Int {
+  db.visits_begun_in(survey_id, stretch).count()
 }
 
 // The newest comes first. With a stretch, it gives only those of the visits that began in that.

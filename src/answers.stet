@@ -44,7 +44,7 @@ export query written(
     is_set_aside = aside.has(number)
     if is_set_aside and not with_set_aside { continue }
     if answer is :wrote(text) and words.all(word => text_search.contains(text, word)) {
-      visit = db.visits.get((survey_id, number)) else panic("an answer's visit is never removed")
+      visit = access.numbered_visit(db, user, (survey_id, number))
       found.push(WrittenAnswer { visit: number, text, began: visit.began, is_set_aside })
     }
   }

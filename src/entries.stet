@@ -26,7 +26,7 @@ export query list(user: User, db: State, survey_id: Text) -> List<ListedEntry> {
     made: entry.made,
     visits: match entry.cover {
       :visit(_) => 1
-      :stretch(stretch) => db.visits_begun_in(survey_id, stretch).count()
+      :stretch(stretch) => access.visit_count_in(db, user, survey_id, stretch)
     },
   })
 }
@@ -53,7 +53,8 @@ export mutation add(
   claim identical(db, State { ..old db, entries: db.entries })
 
   _ = access.survey_to_run(db, evaluator, survey_id)
-  if cover is :visit(number) and not db.visits.has((survey_id, number)) {
+  if cover is :visit(number)
+      and not access.has_visit(db, User.of_staff(evaluator), (survey_id, number)) {
     fail calls.invalid("This survey has no such visit.")
   }
 

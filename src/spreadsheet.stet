@@ -41,7 +41,7 @@ fn cells_of(
   entries: [(EntryKey, Entry)],
 ) -> List<Text> {
   (survey_id, number) = key
-  visit = db.visits.get(key) else panic("no visit is ever deleted")
+  visit = access.numbered_visit(db, user, key)
   answers = List.filled_by(questions.size, index => {
     answer_cell(
       questions[index].wording.format,

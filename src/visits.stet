@@ -27,7 +27,7 @@ export query list(
   page = query.page_of(access.visit_numbers(db, user, survey_id, within))
   entries = access.entries(db, user, survey_id)
   rows = page.rows.map(number => {
-    visit = db.visits.get((survey_id, number)) else panic("it was just found")
+    visit = access.numbered_visit(db, user, (survey_id, number))
     ListedVisit {
       number,
       began: visit.began,
