@@ -89,7 +89,7 @@ spec fn is_fair(tally: Tally, finding: Finding) -> Bool {
   }
 }
 
-// The worst question is set aside each time, so that it can't make a second one look normal.
+// The worst question is left out of the next comparison, so that it can't make another look normal.
 fn question_findings(tally: Tally) -> List<Finding> {
   claim every finding in result { is_fair(tally, finding) and finding.cause is :question(_) }
 

@@ -17,7 +17,7 @@ pub fn share(part: Int, whole: Int) -> F64? {
 // A bar across the page, which is full when `fraction` is `full`.
 pub view Bar(fraction: F64?, full: F64 = 1.0, ...span) {
   <span class="bar" ...>
-    <span class="bar-track"><span style.width="{length(fraction, full)}%"></span></span>
+    <span class="bar-track"><span style.width="{percent_filled(fraction, full)}%"></span></span>
     <b>{percent(fraction)}</b>
   </span>
 }
@@ -25,13 +25,16 @@ pub view Bar(fraction: F64?, full: F64 = 1.0, ...span) {
 // One bar of a chart that's a `<ol class="column-chart">`.
 pub view ChartColumn(label: Str, detail: Str, fraction: F64?, full: F64 = 1.0, ...li) {
   <li ...>
-    <div><span style.height="{length(fraction, full)}%"><b>{percent(fraction)}</b></span></div>
+    <div>
+      <span style.height="{percent_filled(fraction, full)}%"><b>{percent(fraction)}</b></span>
+    </div>
     <strong>{label}</strong>
     <small>{detail}</small>
   </li>
 }
 
-pub fn length(fraction: F64?, full: F64) -> Int {
+// How much of a bar is drawn, or how strongly a cell is shaded, from 0 to 100.
+pub fn percent_filled(fraction: F64?, full: F64) -> Int {
   (100.0 * (fraction else 0.0) / full).round().to_int_clamped(0, 100)
 }
 

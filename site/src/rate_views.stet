@@ -3,7 +3,7 @@ import fields
 import extra/data_table
 import ../../share/tally { Rate, Tally }
 import ../../share/wording { Question }
-import ./charts { Bar, ChartColumn, length, ordinal, percent, share }
+import ./charts { Bar, ChartColumn, ordinal, percent, percent_filled, share }
 import ./question_list { Letter }
 
 pub view Totals(tally: Tally, underway: Int) {
@@ -134,7 +134,7 @@ pub view RateGrid(questions: [Question], tally: Tally) {
 
 view HeatCell(rate: Rate, full: F64) {
   <span class="heat">
-    <i style.opacity="{length(rate.fraction(), full)}%"></i>
+    <i style.opacity="{percent_filled(rate.fraction(), full)}%"></i>
     <b>{percent(rate.fraction())}</b>
     <small>{quit_of_reached(rate)}</small>
   </span>
