@@ -14,7 +14,7 @@ class Client:
         self.url = url
         self.opener = urllib.request.build_opener(urllib.request.HTTPCookieProcessor())
 
-    def call(self, name, **arguments):
+    def call(self, name, /, **arguments):
         headers = {"content-type": "application/json", "idempotency-key": str(uuid.uuid4()), "origin": self.url}
         request = urllib.request.Request(f"{self.url}/_calls/{name}", json.dumps(arguments).encode(), headers)
         with self.opener.open(request, timeout=PATIENCE_SECONDS) as reply:
