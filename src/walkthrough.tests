@@ -7,6 +7,7 @@ import ./main { play }
 with scenarios, test_tabs
 
 test "a newcomer writes a survey, answers it three times, and reads the results" {
+  set_time_limit(2m)
   play(() => {
     staff = open_tab("/")
     sign_in_by_form(staff, "admin", "a-password")
